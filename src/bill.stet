@@ -8,7 +8,7 @@ import ./sun
 
 pub type Hours = Decimal(4)
 pub type KilowattHours = Decimal(6)
-type Power = Decimal(3)
+pub type Power = Decimal(3)
 pub type Watts = Power where it >= 0, "can't be negative"
 
 pub data Lamp {

@@ -1,8 +1,11 @@
 // Reads the clerk's CSV files. The first mistake stops the run, since skipping a row could change
 // the bill.
 import csv
+import ./bill { Lamp, Watts }
 import ./clocks { ClockTime, Clocks, Offset }
 import ./dimming { Percent, Schedule, Window }
+import ./outages { Outage }
+import ./sun { Latitude, Longitude, Place }
 import ./timeline { Timeline }
 import ./written_time { Stamp, parse_clock, parse_offset }
 
@@ -101,3 +104,67 @@ fn read_window(row: WindowRow) -> Window {
 }
 
 fn parse_time_of_day(text: Str) -> ClockTime? { ClockTime.of(try parse_clock(text)) }
+
+data LampRow { lamp: Text, latitude: Latitude, longitude: Longitude, watts: Watts, schedule: Text }
+LampRow is csv.Csv
+
+// Returns the lamps by name, in the file's order, with no outages yet.
+pub fn read_lamps(text: Str, schedules: Map<Text, Schedule>) -> Map<Text, Lamp> {
+  var lamps = Map<Text, Lamp>()
+  each_row<LampRow>(text, row => {
+    if row.lamp.is_empty() { fail BadRow { message: "the lamp has no name" } }
+    if row.lamp.chars.any(char => char.is_unsafe_to_print()) {
+      fail BadRow { message: "the lamp's name has a control character" }
+    }
+
+    if lamps.has(row.lamp) {
+      fail BadRow { message: "the lamp \"{row.lamp}\" is listed twice" }
+    }
+
+    lamps[row.lamp] = Lamp {
+      name: row.lamp,
+      place: Place { latitude: row.latitude, longitude: row.longitude },
+      watts: row.watts,
+      schedule: find_schedule(schedules, row.schedule),
+    }
+  })
+
+  lamps
+}
+
+fn find_schedule(schedules: Map<Text, Schedule>, name: Str) -> Schedule {
+  if name.is_empty() { return Schedule.undimmed() }
+  schedules.get(name) else fail BadRow { message: "--schedules has no schedule \"{name}\"" }
+}
+
+data OutageRow { lamp: Text, start: Text, end: Text }
+OutageRow is csv.Csv
+
+// Gives each lamp its outages.
+pub fn read_outages(text: Str, clocks: Clocks, edit lamps: Map<Text, Lamp>) {
+  each_row<OutageRow>(text, row => {
+    edit lamp = lamps.get(row.lamp)
+      else fail BadRow { message: "--lamps has no lamp \"{row.lamp}\"" }
+    lamp.outages.push(read_outage(row, clocks))
+  })
+}
+
+// A second that had no power for any part of it is out. With no end, the lamp is still out.
+fn read_outage(row: OutageRow, clocks: Clocks) -> Outage {
+  (start, _) = read_time("start", row.start, clocks)
+  if row.end.is_empty() { return Outage { start, end: Int.max_value() } }
+
+  (end, has_fraction) = read_time("end", row.end, clocks)
+  if end < start { fail BadRow { message: "the outage ends before it starts" } }
+  Outage { start, end: if has_fraction { end + 1 } else { end } }
+}
+
+// Returns the second that a time falls in, and whether it's part of the way through that second.
+fn read_time(column: Str, cell: Str, clocks: Clocks) -> (Int, Bool) {
+  stamp = Stamp.parse(cell) else fail misread(column, cell, "like 2026-03-29T22:30")
+  second = stamp.second(clocks) catch unclear {
+    fail BadRow { message: "{column}: {cell} {unclear.message}" }
+  }
+
+  (second, stamp.has_fraction)
+}

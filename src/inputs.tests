@@ -1,4 +1,4 @@
-import ./samples { hour, london }
+import ./samples { hour, london, utc }
 
 fn zone_mistake(text: Str) -> Text {
   _ = read_zone(text) catch mistake { return "{mistake}" }
@@ -56,4 +56,79 @@ test "mistakes in a schedule" {
     == "from and to are the same (a whole day is 00:00 to 24:00), on line 2"
   expect schedule_mistake("a,23:00,05:00,50\na,04:59,06:00,50")
     == `the schedule "a" has windows that overlap, on line 3`
+}
+
+fn lamps_of(rows: Str) -> Map<Text, Lamp> {
+  schedules = read_schedules("schedule,from,to,percent\nnight,23:00,05:00,50")
+  read_lamps("lamp,latitude,longitude,watts,schedule\n{rows}", schedules)
+}
+
+fn lamp_mistake(rows: Str) -> Text {
+  _ = lamps_of(rows) catch mistake { return "{mistake}" }
+  "accepted"
+}
+
+test "a lamp has a place, its watts and perhaps a schedule" {
+  lamps = lamps_of("b,51.5,-0.12,70.5,night\na,-90,180,0,\n")
+  expect lamps.keys() == ["b", "a"]
+  expect lamps["b"].place == Place { latitude: 51.5, longitude: -0.12 }
+  expect lamps["b"].watts == 70.5 and lamps["b"].schedule.windows.size == 1
+  expect lamps["a"].schedule == Schedule.undimmed()
+}
+
+table BadLamps     | rows: Str            | message: Str {
+  no_name          | ",0,0,1,"            | "the lamp has no name, on line 2"
+  escape           | "a\u{1b},0,0,1,"     | "the lamp's name has a control character, on line 2"
+  twice            | "a,0,0,1,\na,1,1,1," | `the lamp "a" is listed twice, on line 3`
+  past_the_pole    | "a,90.1,0,1,"        | "latitude: must be from -90 to 90, on line 2"
+  not_a_number     | "a,NaN,0,1,"         | "latitude: must be from -90 to 90, on line 2"
+  too_far_east     | "a,0,181,1,"         | "longitude: must be from -180 to 180, on line 2"
+  negative_watts   | "a,0,0,-1,"          | "watts: can't be negative, on line 2"
+  no_watts         | "a,0,0,,"            | "watts: is empty, but must be a number with at most 3 decimal places, on line 2"
+  too_exact        | "a,0,0,1.0001,"      | "watts: must be a number with at most 3 decimal places, on line 2"
+  unknown_schedule | "a,0,0,1,nihgt"      | `--schedules has no schedule "nihgt", on line 2`
+}
+
+test "mistakes in the lamps" {
+  bad = each(BadLamps.all)
+  expect lamp_mistake(bad.rows) == bad.message
+}
+
+fn outages_of(text: Str) -> List<Outage> {
+  var lamps = lamps_of("a,0,0,1,\nb,0,0,1,")
+  read_outages(text, london(), edit lamps)
+  lamps["a"].outages
+}
+
+fn outage_mistake(rows: Str) -> Text {
+  _ = outages_of("lamp,start,end\n{rows}") catch mistake { return "{mistake}" }
+  "accepted"
+}
+
+test "an outage belongs to its own lamp, and may not have ended" {
+  rows = "a,2026-07-01 23:00,2026-07-02 01:00\nb,2026-01-01 00:00,\na,2026-12-01T00:00Z,"
+  expect outages_of("lamp,start,end\n{rows}") == [
+    Outage { start: utc("2026-07-01T22:00"), end: utc("2026-07-02T00:00") },
+    Outage { start: utc("2026-12-01T00:00"), end: Int.max_value() },
+  ]
+}
+
+test "an outage is widened to whole seconds" {
+  expect outages_of("lamp,start,end\na,1970-01-01T00:00:01.9Z,1970-01-01T00:00:03.1Z")
+    == [Outage { start: 1, end: 4 }]
+}
+
+test "outages without a header aren't taken for an empty list" {
+  expect outages_of("a,2026-07-01 23:00,2026-07-02 01:00\n") fails Mistake { .. }
+}
+
+test "mistakes in the outages" {
+  expect outage_mistake("c,2026-07-01 23:00,") == `--lamps has no lamp "c", on line 2`
+  expect outage_mistake("a,2026-07-01 23:00,2026-07-01 01:00")
+    == "the outage ends before it starts, on line 2"
+  expect outage_mistake("a,2026-07-01 23:00,2026-07-02")
+    == `end: must be like 2026-03-29T22:30, but is "2026-07-02", on line 2`
+  expect outage_mistake("a,2026-03-29 01:30,")
+    == "start: 2026-03-29 01:30 never happened, since the clocks skipped it, on line 2"
+  expect outage_mistake("a,2026-10-25 01:30,").contains("so add its UTC offset")
 }
