@@ -1,0 +1,74 @@
+import ./clocks { Offset }
+import ./dimming { Schedule }
+import ./samples { day, hour, london, utc }
+import ./sun { Place }
+
+fn lamp_at(name: Str, latitude: F64) -> Lamp {
+  Lamp {
+    name,
+    place: Place { latitude, longitude: 0.0 },
+    watts: 100,
+    schedule: Schedule.undimmed(),
+  }
+}
+
+fn report(lamps: [Lamp], first: Str, last: Str, clocks: Clocks = london()) -> List<Text> {
+  var output = List<u8>()
+  write(
+    lamps,
+    clocks,
+    6.0,
+    Period { first: day(first), last: day(last) },
+    part => output.extend(part),
+  )
+  (output.into_text() else panic("the report is text")).lines().map(line => Text(line))
+}
+
+test "each lamp has its days and its total, and the last row is the total of all" {
+  expect report([lamp_at("north", 89.0), lamp_at("south", -89.0)], "2026-10-24", "2026-10-25") == [
+    "lamp,date,dawn,dusk,burn_hours,kwh,note",
+    "north,2026-10-24,,,24.0000,2.400000,dark all day",
+    "north,2026-10-25,,,25.0000,2.500000,25-hour day and dark all day",
+    "north,total,,,49.0000,4.900000,",
+    "south,2026-10-24,,,0.0000,0.000000,never dark",
+    "south,2026-10-25,,,0.0000,0.000000,25-hour day and never dark",
+    "south,total,,,0.0000,0.000000,",
+    ",total,,,49.0000,4.900000,all lamps",
+  ]
+}
+
+test "with no lamps, the total is nothing" {
+  expect report([], "2026-01-01", "2026-01-01")[1..] == [",total,,,0.0000,0.000000,all lamps"]
+}
+
+test "a name is quoted if it has to be, and can't run as a spreadsheet's formula" {
+  expect report([lamp_at("High St, 4", 0.0)], "2026-01-01", "2026-01-01")[1]
+    .starts_with(`"High St, 4",`)
+  expect report([lamp_at("=1+1", 0.0)], "2026-01-01", "2026-01-01")[1].contains("'=1+1")
+}
+
+test "a day that isn't 24 hours long says so" {
+  var offsets = Timeline<Offset>.constant(-10 * hour)
+  offsets.set_from(utc("2011-12-30T10:00"), 14 * hour)
+  offsets.set_from(utc("2011-12-30T20:00"), 14 * hour + 1800)
+  expect report([lamp_at("a", 89.0)], "2011-12-30", "2011-12-31", Clocks { offsets })[1..3] == [
+    "a,2011-12-30,,,0.0000,0.000000,the clocks skip this day",
+    "a,2011-12-31,,,23.5000,2.350000,23.5-hour day and dark all day",
+  ]
+}
+
+test "a dusk near midnight is listed on the day that it falls on" {
+  var is_dark = Timeline.constant(false)
+  for (dusk, dawn) in [(24 * hour, 26 * hour), (48 * hour - 1, 50 * hour)] {
+    is_dark.set_from(dusk, true)
+    is_dark.set_from(dawn, false)
+  }
+
+  expect sky_on(0, london(), is_dark) == Sky {}
+  expect sky_on(1, london(), is_dark)
+    == Sky { dawns: [2 * hour], dusks: [0, 24 * hour - 1], is_ever_dark: true }
+  expect note_on(seconds_per_day, sky_on(2, london(), is_dark)) == "no dusk"
+}
+
+expect note_on(seconds_per_day, Sky { dusks: [0], is_ever_dark: true }) == "no dawn"
+expect clock_text(7 * hour + 5 * 60 + 9) == "07:05:09"
