@@ -3,7 +3,7 @@ import time
 import ./clocks { Clocks, around_day }
 import ./dimming { Schedule }
 import ./meter { Meter, Usage, seconds_around }
-import ./outages { Outage }
+import ./outages { Outage, is_unpowered }
 import ./sun
 
 pub type Hours = Decimal(4)
@@ -87,6 +87,15 @@ pub fn Bill.new(meter: Meter, watts: Watts, period: Period) -> Bill {
 }
 
 pub fn Lamp.meter(self, clocks: Clocks, angle: sun.Depression, period: Period) -> Meter {
+  claim result.clocks == clocks
+  claim every second: Int {
+    if is_unpowered(@outages, second) or not result.is_dark.at(second) {
+      result.level_at(second) == 0
+    } else {
+      @schedule.calls_for(clocks.time_at(second), result.level_at(second))
+    }
+  }
+
   (start, _) = around_day(period.first)
   (_, end) = around_day(period.last)
   Meter.new(clocks, sun.darkness(@place, angle, start, end), @outages, @schedule)

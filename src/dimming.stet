@@ -9,6 +9,14 @@ pub data Window { from: ClockTime, to: Int, percent: Percent }
   where 0 <= to <= seconds_per_day and from != to
 
 pub fn Window.covers(self, time: Int) -> Bool {
+  // The other claims rely on this function, so here it is another way: the window opened less than
+  // its length ago.
+  claim if 0 <= time < seconds_per_day {
+    result
+      == ((time - @from).floor_mod(seconds_per_day)
+        < (@to - @from - 1).floor_mod(seconds_per_day) + 1)
+  }
+
   if @from < @to { @from <= time < @to } else { time >= @from or time < @to }
 }
 
