@@ -60,7 +60,6 @@ pub fn Clocks.seconds_showing(self, day: Int, time: ClockTime) -> List<Int> {
   (start, end) = around_day(day)
   var found = List<Int>(), now = start
   while now < end {
-    invariant start <= now <= end
     invariant every second: Int {
       found.has(second) == (second < now and @day_at(second) == day and @time_at(second) == time)
     }

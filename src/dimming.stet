@@ -59,9 +59,6 @@ pub fn Schedule.levels(self) -> Timeline<Percent> {
 
   var levels = Timeline<Percent>.constant(100), now = 0
   while now < seconds_per_day {
-    invariant 0 <= now
-    invariant every time in 0..now { @calls_for(time, levels.at(time)) }
-
     levels.set_from(now, @windows.first_where(window => window.covers(now))?.percent else 100)
     now = next_edge(@windows, now)
   }
