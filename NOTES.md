@@ -4,6 +4,7 @@
 - **Is a dimming level a share of power or of light?** It's taken as a share of the lamp's watts, so 50% costs half.
 - **Does dimming reduce burn hours?** It doesn't. An hour at 50% is one burn hour. A lamp at 0% is off, and isn't burning.
 - **Is "the period's total" the sum of the printed days, or the exact total rounded once?** It's the sum of the printed days, so that a day's figures are the same on every bill that includes it.
+- **Should a zone file say how far ahead it's good for?** It doesn't, so last year's file is accepted, and its last offset is used for all later days.
 
 ## Rules that must always hold
 1. We never pay for a moment when a lamp had no power.
@@ -13,3 +14,14 @@
 5. A lamp is charged only from dusk to dawn, at its own place and the angle that we gave.
 6. The daily figures add up to the period's total, to the last digit.
 7. A mistake in a file stops the run before any figure is printed. Nothing is guessed or skipped.
+
+## Other rules
+- Time is counted in whole seconds. An outage with a fraction of a second is widened to whole seconds, and leap seconds are ignored.
+- An outage's time needs a time of day. A date alone is refused, since it could mean either end of that day.
+- An outage for a lamp that isn't listed is refused, even if it's outside the period. So is one that ends before it starts, and a lamp whose schedule isn't listed.
+- Columns may be in any order or case. Other columns, blank rows and spaces around a cell are ignored. The names of lamps and schedules have to match exactly.
+- A lamp's name can't be empty or have a control character. One that a spreadsheet would run as a formula is printed after a `'`.
+- Lamps are reported in the order of their file. A day with two dusks or dawns lists both, with a space between them.
+- `--angle` is from 0 to 90. A negative angle is refused, since it's most likely an elevation given by mistake. Nothing is added for refraction or height.
+- An option that's given twice is refused.
+- A run is refused if its lamps, burning without a break for the period and two days more, would pass some 9 trillion kWh, which is the most that a total can hold.
