@@ -10,8 +10,7 @@ import ./inputs
 import ./report
 import ./sun { Depression }
 
-// Estimates each streetlamp's burn hours and kilowatt-hours for each local day, and prints them as
-// CSV.
+// Prints each streetlamp's estimated burn hours and kWh for each local day, as CSV.
 data Options {
   lamps: cli.File,       // CSV of lamp,latitude,longitude,watts,schedule
   zone: cli.File,        // CSV of from,offset: the UTC offset and its changes
