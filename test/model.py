@@ -4,6 +4,9 @@
 The model takes local time from Python's time zone database, and the sun from the Astronomical
 Almanac's formulas, so it shares nothing with the program. The dusks and dawns that the program
 prints have to be right to a fiftieth of a degree. Given those, every figure has to be exact.
+
+Each run bills several lamps, so that one lamp can't be given another's place, watts, schedule or
+outages unnoticed.
 """
 import csv
 import io
@@ -12,6 +15,7 @@ import os
 import random
 import subprocess
 import sys
+from collections import namedtuple
 from datetime import date, datetime, timedelta, timezone
 from decimal import Decimal
 from zoneinfo import ZoneInfo, ZoneInfoNotFoundError
@@ -31,6 +35,17 @@ CASES = [
     ("Atlantic/Reykjavik", 64.1, -21.9, 6, "2021-05-19"),  # Dusk is after midnight, then stops.
     ("Europe/Oslo", 69.6, 19.0, 0.833, "2021-11-27"),  # The polar night begins.
 ]
+
+# Some of the windows end inside the hours that the clocks repeat or skip.
+SCHEDULES = {
+    "night": [("23:30", "00:45", 80), ("00:45", "01:40", 35), ("01:40", "02:20", 0),
+              ("02:20", "05:00", 55)],
+    "Night": [("00:00", "01:15", 90), ("01:45", "12:00", 20), ("15:00", "24:00", 65)],
+    "": [],
+}
+
+# An outage is a start and an end in milliseconds, and its end is None if the lamp is still out.
+Lamp = namedtuple("Lamp", "name latitude longitude watts schedule outages")
 
 
 def elevation(latitude, longitude, second):
@@ -65,65 +80,120 @@ def write_zone(zone, start, end):
     write_csv("zone.csv", "from,offset", rows)
 
 
+def random_outages(rng, start, end):
+    """Returns pairs of outages that mostly overlap. The second of each has fractions of a second."""
+    outages = []
+    for _ in range(5):
+        begins = rng.randrange(start, end) * 1000
+        outages.append((begins, begins + rng.randrange(20000) * 1000))
+        outages.append((begins + rng.randrange(5_000_000), begins + rng.randrange(5_000_000, 14_000_000)))
+    return outages
+
+
+def make_lamps(rng, latitude, longitude, start, end):
+    """Returns lamps of which some share a place or a schedule. Their names are alike, and unsorted."""
+    far_east = (longitude + 280) % 360 - 180  # Dawn there is around the hour when the clocks change.
+    still_out = ((start + 3 * DAY + rng.randrange(DAY // 2)) * 1000, None)
+    return [
+        Lamp("b", latitude, longitude, "73.125", "night", random_outages(rng, start, end)),
+        Lamp("a", latitude, longitude, "150", "Night", random_outages(rng, start, end) + [still_out]),
+        Lamp("A", latitude, far_east, "18.5", "", []),
+        Lamp("a, 2", -latitude, far_east, "999.999", "night", random_outages(rng, start, end)),
+    ]
+
+
+def write_time(rng, milliseconds, zone):
+    """Writes a time in UTC, with an offset, or as a local time if the clocks showed it only once."""
+    if milliseconds is None:
+        return ""
+    moment = datetime(1970, 1, 1, tzinfo=timezone.utc) + timedelta(milliseconds=milliseconds)
+    local = moment.astimezone(zone)
+    forms = [moment.isoformat(), local.isoformat(),
+             moment.astimezone(timezone(-timedelta(hours=9, minutes=30))).isoformat()]
+    if local.replace(fold=0).utcoffset() == local.replace(fold=1).utcoffset():
+        forms.append(local.replace(tzinfo=None).isoformat(" "))
+    return rng.choice(forms)
+
+
+def write_town(rng, zone, lamps):
+    windows = [[name, *window] for name in SCHEDULES for window in SCHEDULES[name]]
+    outages = [[lamp.name, write_time(rng, a, zone), write_time(rng, b, zone)]
+               for lamp in lamps for a, b in lamp.outages]
+    rng.shuffle(windows)
+    rng.shuffle(outages)
+    write_csv("schedules.csv", "schedule,from,to,percent", windows)
+    write_csv("lamps.csv", "lamp,latitude,longitude,watts,schedule", [lamp[:5] for lamp in lamps])
+    write_csv("outages.csv", "lamp,start,end", outages)
+
+
+def level_at(windows, clock):
+    for opens, closes, percent in windows:
+        if opens <= clock[:5] < closes or closes < opens and not closes <= clock[:5] < opens:
+            return percent
+    return 100
+
+
+def check_days(lamp, angle, seconds, rows):
+    """`seconds` has each second of the period, with the date and the time that the clocks showed."""
+    def depth(second):
+        return -elevation(lamp.latitude, lamp.longitude, second) - angle
+
+    events = {(row["date"], clock): column == "dusk"
+              for row in rows for column in ("dawn", "dusk") for clock in row[column].split()}
+    out = set()
+    for a, b in lamp.outages:
+        out.update(range(a // 1000, seconds[-1][0] + 1 if b is None else -(-b // 1000)))
+
+    days = [row["date"] for row in rows]
+    burned, drawn, is_dark = dict.fromkeys(days, 0), dict.fromkeys(days, 0), depth(seconds[0][0]) > 0
+    for second, day, clock in seconds:
+        # If the clocks show an event's time twice, the sun says which one is meant.
+        if (day, clock) in events and abs(depth(second)) <= TOLERANCE:
+            is_dark = events.pop((day, clock))
+        if second % 60 == 0:
+            below = depth(second)
+            assert abs(below) <= TOLERANCE or (below > 0) == is_dark, (lamp.name, day, clock)
+        if is_dark and second not in out:
+            level = level_at(SCHEDULES[lamp.schedule], clock)
+            burned[day] += level > 0
+            drawn[day] += level
+    assert not events, f"the sun isn't at the angle for {lamp.name} at {events}"
+
+    milliwatts = int(Decimal(lamp.watts) * 1000)
+    for row in rows:
+        assert Decimal(row["burn_hours"]) * 10**4 == burned[row["date"]] * 10**4 // 3600, row
+        assert Decimal(row["kwh"]) * 10**6 == drawn[row["date"]] * milliwatts // 360000, row
+
+
+def check_total(total, rows):
+    for column in ("burn_hours", "kwh"):
+        assert Decimal(total[column]) == sum(Decimal(row[column]) for row in rows), total
+
+
 def check(zone_name, latitude, longitude, angle, middle_text):
     zone, rng = ZoneInfo(zone_name), random.Random(middle_text)
     middle = date.fromisoformat(middle_text)
     days = [str(middle + timedelta(days=step)) for step in (-1, 0, 1)]
     midnight = (middle - date(1970, 1, 1)).days * DAY
     start, end = midnight - 2 * DAY, midnight + 3 * DAY
-
-    # Some of the windows end inside the hours that the clocks repeat or skip.
-    windows = [("23:30", "00:45", 80), ("00:45", "01:40", 35), ("01:40", "02:20", 0),
-               ("02:20", "05:00", 55)]
-    outages = []
-    for _ in range(5):
-        begins = rng.randrange(start, end)
-        outages.append((begins, begins + rng.randrange(20000)))
-        outages.append((begins + rng.randrange(5000), begins + 5000 + rng.randrange(9000)))
-    rng.shuffle(outages)
+    lamps = make_lamps(rng, latitude, longitude, start, end)
 
     write_zone(zone, start, end)
-    write_csv("schedules.csv", "schedule,from,to,percent", [["s", *each] for each in windows])
-    write_csv("lamps.csv", "lamp,latitude,longitude,watts,schedule",
-              [["a", latitude, longitude, "73.125", "s"]])
-    write_csv("outages.csv", "lamp,start,end",
-              [["a", stamp(a, zone), stamp(b, timezone.utc)] for a, b in outages])
+    write_town(rng, zone, lamps)
     command = [os.environ["PROGRAM"], "--from", days[0], "--to", days[-1], "--angle", str(angle)]
     for name in ("zone", "schedules", "lamps", "outages"):
         command += [f"--{name}", f"{name}.csv"]
-    *rows, total, grand_total = csv.DictReader(io.StringIO(subprocess.check_output(command, text=True)))
-    assert [row["date"] for row in rows] == days
+    *rows, grand_total = csv.DictReader(io.StringIO(subprocess.check_output(command, text=True)))
+    assert [(row["lamp"], row["date"]) for row in rows] == [
+        (lamp.name, day) for lamp in lamps for day in days + ["total"]]
 
-    events = {(row["date"], clock): column == "dusk"
-              for row in rows for column in ("dawn", "dusk") for clock in row[column].split()}
-    out = {second for a, b in outages for second in range(a, b)}
-    burned, drawn, is_dark = dict.fromkeys(days, 0), dict.fromkeys(days, 0), None
-    for second in range(start, end):
-        day, clock = stamp(second, zone)[:19].split("T")
-        if day not in days:
-            continue
-        if is_dark is None:
-            is_dark = elevation(latitude, longitude, second) < -angle
-        if (day, clock) in events:
-            is_dark = events[day, clock]
-            assert abs(elevation(latitude, longitude, second) + angle) <= TOLERANCE, (day, clock)
-        if second % 60 == 0:
-            depth = -elevation(latitude, longitude, second) - angle
-            assert abs(depth) <= TOLERANCE or (depth > 0) == is_dark, (day, clock)
-        if is_dark and second not in out:
-            level = 100
-            for opens, closes, percent in windows:
-                if opens <= clock[:5] < closes or closes < opens and not closes <= clock[:5] < opens:
-                    level = percent
-            burned[day] += level > 0
-            drawn[day] += level
-
-    for row in rows:
-        assert Decimal(row["burn_hours"]) * 10**4 == burned[row["date"]] * 10**4 // 3600, row
-        assert Decimal(row["kwh"]) * 10**6 == drawn[row["date"]] * 73125 // 360000, row
-    for column in ("burn_hours", "kwh"):
-        added = sum(Decimal(row[column]) for row in rows)
-        assert Decimal(total[column]) == Decimal(grand_total[column]) == added, column
+    seconds = [(second, *stamp(second, zone)[:19].split("T")) for second in range(start, end)]
+    seconds = [each for each in seconds if each[1] in days]
+    for lamp in lamps:
+        *day_rows, total = [row for row in rows if row["lamp"] == lamp.name]
+        check_days(lamp, angle, seconds, day_rows)
+        check_total(total, day_rows)
+    check_total(grand_total, [row for row in rows if row["date"] != "total"])
 
 
 try:
