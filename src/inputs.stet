@@ -75,7 +75,7 @@ fn add_change(edit offsets: Timeline<Offset>, from: Str, offset: Offset) {
 
 fn whole_second(text: Str) -> Int? {
   stamp = try Stamp.parse(text)
-  if stamp.has_fraction { none } else { stamp.second_by_offset() }
+  if stamp.fraction.is_empty() { stamp.second_by_offset() } else { none }
 }
 
 data WindowRow { schedule: Text, from: Text, to: Text, percent: Percent }
@@ -151,20 +151,23 @@ pub fn read_outages(text: Str, clocks: Clocks, edit lamps: Map<Text, Lamp>) {
 
 // A second that had no power for any part of it is out. With no end, the lamp is still out.
 fn read_outage(row: OutageRow, clocks: Clocks) -> Outage {
-  (start, _) = read_time("start", row.start, clocks)
+  (start, start_fraction) = read_time("start", row.start, clocks)
   if row.end.is_empty() { return Outage { start, end: Int.max_value() } }
 
-  (end, has_fraction) = read_time("end", row.end, clocks)
-  if end < start { fail BadRow { message: "the outage ends before it starts" } }
-  Outage { start, end: if has_fraction { end + 1 } else { end } }
+  (end, end_fraction) = read_time("end", row.end, clocks)
+  if end < start or (end == start and end_fraction < start_fraction) {
+    fail BadRow { message: "the outage ends before it starts" }
+  }
+
+  Outage { start, end: if end_fraction.is_empty() { end } else { end + 1 } }
 }
 
-// Returns the second that a time falls in, and whether it's part of the way through that second.
-fn read_time(column: Str, cell: Str, clocks: Clocks) -> (Int, Bool) {
+// Returns the second that a time falls in, and its fraction of that second.
+fn read_time(column: Str, cell: Str, clocks: Clocks) -> (Int, Text) {
   stamp = Stamp.parse(cell) else fail misread(column, cell, "like 2026-03-29T22:30")
   second = stamp.second(clocks) catch unclear {
     fail BadRow { message: "{column}: {cell} {unclear.message}" }
   }
 
-  (second, stamp.has_fraction)
+  (second, stamp.fraction)
 }

@@ -118,6 +118,18 @@ test "an outage is widened to whole seconds" {
     == [Outage { start: 1, end: 4 }]
 }
 
+test "an outage can't end before it starts, even within one second" {
+  end = each("01", "01.000", "01.1", "01.49999999999", "01.05")
+  expect outage_mistake("a,1970-01-01T00:00:01.5Z,1970-01-01T00:00:{end}Z")
+    == "the outage ends before it starts, on line 2"
+}
+
+test "an outage may begin and end within one second" {
+  end = each("01.5", "01.500", "01.50001", "01.6", "02")
+  expect outages_of("lamp,start,end\na,1970-01-01T00:00:01.50Z,1970-01-01T00:00:{end}Z")
+    == [Outage { start: 1, end: 2 }]
+}
+
 test "outages without a header aren't taken for an empty list" {
   expect outages_of("a,2026-07-01 23:00,2026-07-02 01:00\n") fails Mistake { .. }
 }

@@ -16,9 +16,10 @@ pub fn parse_offset(text: Str) -> Offset? {
   Offset.of(-(try parse_clock(try text.strip_prefix("-"))))
 }
 
-// A date and a time, with the offset if one was written. `has_fraction` is true if the time is part
-// of the way through its second.
-pub data Stamp { day: Int, time: ClockTime, has_fraction: Bool, offset: Offset? }
+// A date and a time, with the offset if one was written. `fraction` is the digits after the
+// seconds' decimal point, without the zeros at their end. So it's empty for a whole second, and two
+// fractions compare as their texts do.
+pub data Stamp { day: Int, time: ClockTime, fraction: Text, offset: Offset? }
 
 // Reads a time such as 2026-03-29T01:00, 2026-03-29 01:00:30.5 or 2026-03-29T02:00+01:00.
 pub fn Stamp.parse(text: Str) -> Stamp? {
@@ -33,17 +34,22 @@ pub fn Stamp.parse(text: Str) -> Stamp? {
     some(try parse_offset(rest[offset_start..]))
   }
 
-  (clock_text, fraction) = rest[..offset_start].cut('.')
+  (clock_text, after_point) = rest[..offset_start].cut('.')
   seconds = try parse_clock(clock_text)
-  var has_fraction = false
-  if fraction is some(digits) {
+  var fraction = ""
+  if after_point is some(digits) {
     if clock_text.count(":") != 2 or seconds == seconds_per_day { return none }
-    if digits.is_empty() or not digits.bytes.all(digit => digit.is_digit()) { return none }
-    has_fraction = digits.bytes.any(digit => digit != '0')
+    fraction = try parse_fraction(digits)
   }
 
   day = date.day_number() + seconds / seconds_per_day
-  Stamp { day, time: seconds % seconds_per_day, has_fraction, offset }
+  Stamp { day, time: seconds % seconds_per_day, fraction, offset }
+}
+
+fn parse_fraction(digits: Str) -> Text? {
+  if digits.is_empty() or not digits.bytes.all(digit => digit.is_digit()) { return none }
+  last = digits.bytes.find_last_where(digit => digit != '0') else return ""
+  digits[..=last]
 }
 
 const offset_starts = ascii_set("+-Z")

@@ -32,8 +32,9 @@ test "a skipped or repeated local time needs an offset" {
   expect second("2026-10-25T01:30+00:00") == utc("2026-10-25T01:30")
 }
 
-expect Stamp.parse("2026-07-01T12:00:00.000")?.has_fraction == false
-expect Stamp.parse("2026-07-01T12:00:00.0000000001")?.has_fraction == true
+expect Stamp.parse("2026-07-01T12:00:00.000")?.fraction == ""
+expect Stamp.parse("2026-07-01T12:00:00.0000000001")?.fraction == "0000000001"
+expect Stamp.parse("2026-07-01T12:00:00.0500Z")?.fraction == "05"
 
 test "anything else isn't a time" {
   text = each(
