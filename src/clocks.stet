@@ -57,6 +57,10 @@ pub fn Clocks.seconds_showing(self, day: Int, time: ClockTime) -> List<Int> {
     result.has(second) == (@day_at(second) == day and @time_at(second) == time)
   }
 
+  claim every j in 0..result.size {
+    every i in 0..j { result[i] < result[j] }
+  }
+
   (start, end) = around_day(day)
   var found = List<Int>(), now = start
   while now < end {

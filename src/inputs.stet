@@ -7,7 +7,7 @@ import ./dimming { Percent, Schedule, Window }
 import ./outages { Outage }
 import ./sun { Latitude, Longitude, Place }
 import ./timeline { Timeline }
-import ./written_time { Stamp, parse_clock, parse_offset }
+import ./written_time { Stamp, falls_in, has_fraction, parse_clock, parse_offset }
 
 // What's wrong with a file, and where. The readers may also fail with the csv module's own errors.
 pub data Mistake { message: Text }
@@ -164,6 +164,14 @@ fn read_outage(row: OutageRow, clocks: Clocks) -> Outage {
 
 // Returns the second that a time falls in, and its fraction of that second.
 fn read_time(column: Str, cell: Str, clocks: Clocks) -> (Int, Text) {
+  claim if succeeds {
+    falls_in(cell, clocks, result.0) and result.1.is_empty() == not has_fraction(cell)
+  }
+
+  claim if fails {
+    every second: Int { not falls_in(cell, clocks, second) }
+  }
+
   stamp = Stamp.parse(cell) else fail misread(column, cell, "like 2026-03-29T22:30")
   second = stamp.second(clocks) catch unclear {
     fail BadRow { message: "{column}: {cell} {unclear.message}" }
