@@ -4,7 +4,7 @@ import csv
 import ./bill { Lamp, Watts }
 import ./clocks { ClockTime, Clocks, Offset }
 import ./dimming { Percent, Schedule, Window }
-import ./outages { Outage }
+import ./outages { Outage, is_unpowered }
 import ./sun { Latitude, Longitude, Place }
 import ./timeline { Timeline }
 import ./written_time { Stamp, falls_in, has_fraction, parse_clock, parse_offset }
@@ -140,8 +140,37 @@ fn find_schedule(schedules: Map<Text, Schedule>, name: Str) -> Schedule {
 data OutageRow { lamp: Text, start: Text, end: Text }
 OutageRow is csv.Csv
 
+// Whether an outage is just the seconds that had no power for any part of them, by this row.
+spec fn OutageRow.stands_for(self, outage: Outage, clocks: Clocks) -> Bool {
+  falls_in(@start, clocks, outage.start)
+    and if @end.is_empty() {
+      outage.end == Int.max_value()
+    } else {
+      falls_in(@end, clocks, if has_fraction(@end) { outage.end - 1 } else { outage.end })
+    }
+}
+
 // Gives each lamp its outages.
 pub fn read_outages(text: Str, clocks: Clocks, edit lamps: Map<Text, Lamp>) {
+  claim if succeeds {
+    every csv.Reader.decode<OutageRow>(_, _) returned row {
+      lamps.get(row.lamp) is some(lamp)
+        and any outage in lamp.outages { row.stands_for(outage, clocks) }
+    }
+  }
+
+  claim every name, lamp in lamps {
+    (old lamps).get(name) is some(was)
+      and identical(lamp, Lamp { ..was, outages: lamp.outages })
+      and every outage in lamp.outages {
+        was.outages.has(outage) or any csv.Reader.decode<OutageRow>(_, _) returned row {
+          row.lamp == name and row.stands_for(outage, clocks)
+        }
+      }
+  }
+
+  claim lamps.keys() == (old lamps).keys()
+
   each_row<OutageRow>(text, row => {
     edit lamp = lamps.get(row.lamp)
       else fail BadRow { message: "--lamps has no lamp \"{row.lamp}\"" }
@@ -151,6 +180,24 @@ pub fn read_outages(text: Str, clocks: Clocks, edit lamps: Map<Text, Lamp>) {
 
 // A second that had no power for any part of it is out. With no end, the lamp is still out.
 fn read_outage(row: OutageRow, clocks: Clocks) -> Outage {
+  claim if succeeds { row.stands_for(result, clocks) }
+  claim every start: Int {
+    every end: Int {
+      if falls_in(row.start, clocks, start)
+          and (row.end.is_empty() or (falls_in(row.end, clocks, end) and start < end)) {
+        succeeds
+      }
+    }
+  }
+
+  claim every start: Int {
+    every end: Int {
+      if falls_in(row.start, clocks, start) and falls_in(row.end, clocks, end) and end < start {
+        fails
+      }
+    }
+  }
+
   (start, start_fraction) = read_time("start", row.start, clocks)
   if row.end.is_empty() { return Outage { start, end: Int.max_value() } }
 
