@@ -6,8 +6,11 @@ import ./clocks { ClockTime, Clocks, Offset }
 import ./dimming { Percent, Schedule, Window }
 import ./outages { Outage, is_unpowered }
 import ./sun { Latitude, Longitude, Place }
-import ./timeline { Timeline }
-import ./written_time { Stamp, falls_in, has_fraction, parse_clock, parse_offset }
+import ./timeline { Change, Timeline }
+import ./written_time {
+  Stamp, falls_in, has_fraction, is_exactly, parse_clock, parse_offset, written_clock,
+  written_offset,
+}
 
 // What's wrong with a file, and where. The readers may also fail with the csv module's own errors.
 pub data Mistake { message: Text }
@@ -19,8 +22,31 @@ pub Mistake is Shown {
 // What's wrong with the row that's being read. `each_row` adds its line, as the csv module does.
 data BadRow { message: Text }
 
+// The cells of each row below a file's header.
+spec fn rows_in(text: [u8]) -> List<List<List<u8>>> {
+  csv.table_of(csv.after_records(csv.without_bom(text, true), ',', false, 1), ',')
+}
+
+spec fn is_blank_row(cells: [List<u8>]) -> Bool {
+  every cell in cells {
+    every char in utf8_chars(cell) { is_blank_char(char) }
+  }
+}
+
+// Whether each row that isn't blank has been decoded. The readers' claims go on from there, and say
+// what became of each decoded row. Which cell goes in which field is up to the csv module.
+spec fn has_decoded<T: csv.Csv + Owned>(rows: [List<List<u8>>]) -> Bool {
+  every cells in rows {
+    is_blank_row(cells) or any csv.Reader.decode<T>(reader, _) returned _ {
+      csv.has_same_cells([reader.row], [cells])
+    }
+  }
+}
+
 // Columns are found by name, in any order or case, and other columns are ignored.
 fn each_row<T: csv.Csv + Owned>(text: Str, handle: fn(T) fails BadRow) {
+  claim if succeeds { has_decoded<T>(rows_in(text)) }
+
   var reader = csv.named_reader(text, ',')
   reader.rename_columns(name => name.trim().lower_ascii())
 
@@ -31,7 +57,14 @@ fn each_row<T: csv.Csv + Owned>(text: Str, handle: fn(T) fails BadRow) {
     }
   }
 
+  spec var done = 0
   while reader.next() {
+    invariant reader.separator_byte() == ',' and not reader.is_exact()
+    invariant 0 <= done <= rows_in(text).size
+      and rows_in(text)[done..] == csv.table_of(reader.remaining(), ',')
+    invariant has_decoded<T>(rows_in(text)[..done])
+
+    spec done += 1
     if reader.row.all(cell => cell.is_blank()) { continue }
     row = reader.decode<T>(csv.RecordOptions { trim_cells: true })
     handle(row) catch bad {
@@ -47,8 +80,48 @@ fn misread(column: Str, cell: Str, expected: Str) -> BadRow {
 data ZoneRow { from: Text, offset: Text }
 ZoneRow is csv.Csv
 
+spec fn ZoneRow.stands_for(self, change: Change<Offset>) -> Bool {
+  written_offset(@offset) == change.value and is_exactly(@from, change.at)
+}
+
+spec fn ZoneRow.is_in(self, offsets: Timeline<Offset>) -> Bool {
+  if @from.is_empty() {
+    written_offset(@offset) == offsets.first
+  } else {
+    any change in offsets.changes { @stands_for(change) }
+  }
+}
+
 // The first row has the offset before any change, and each later row has a change.
 pub fn read_zone(text: Str) -> Clocks {
+  claim if succeeds { has_decoded<ZoneRow>(rows_in(text)) }
+  claim if succeeds {
+    every csv.Reader.decode<ZoneRow>(_, _) returned row { row.is_in(result.offsets) }
+  }
+
+  // Neither the first offset nor a change is made up.
+  claim if succeeds {
+    any csv.Reader.decode<ZoneRow>(_, _) returned row { row.from.is_empty() }
+  }
+
+  claim if succeeds {
+    every change in result.offsets.changes {
+      any csv.Reader.decode<ZoneRow>(_, _) returned row { row.stands_for(change) }
+    }
+  }
+
+  offsets = read_offsets(text) else fail Mistake { message: "there's no row with an offset" }
+  Clocks { offsets }
+}
+
+// Returns none if there are no rows.
+fn read_offsets(text: Str) -> Timeline<Offset>? {
+  claim if succeeds {
+    every csv.Reader.decode<ZoneRow>(_, _) returned row {
+      result is some(offsets) and row.is_in(offsets)
+    }
+  }
+
   var offsets: Timeline<Offset>? = none
   each_row<ZoneRow>(text, row => {
     offset = parse_offset(row.offset) else fail misread("offset", row.offset, "like +01:00")
@@ -60,10 +133,18 @@ pub fn read_zone(text: Str) -> Clocks {
     }
   })
 
-  Clocks { offsets: offsets else fail Mistake { message: "there's no row with an offset" } }
+  offsets
 }
 
 fn add_change(edit offsets: Timeline<Offset>, from: Str, offset: Offset) {
+  claim if succeeds {
+    offsets.changes.last() is some(added)
+      and is_exactly(from, added.at)
+      and added.value == offset
+      and offsets.changes == old offsets.changes + [added]
+      and offsets.first == old offsets.first
+  }
+
   second = whole_second(from)
     else fail misread("from", from, "a whole second with its offset, like 2026-03-29T01:00Z")
   if offsets.changes.last() is some(latest) and second <= latest.at {
@@ -81,7 +162,31 @@ fn whole_second(text: Str) -> Int? {
 data WindowRow { schedule: Text, from: Text, to: Text, percent: Percent }
 WindowRow is csv.Csv
 
+spec fn WindowRow.stands_for(self, window: Window) -> Bool {
+  written_clock(@from) == window.from
+    and written_clock(@to) == window.to
+    and @percent == window.percent
+}
+
 pub fn read_schedules(text: Str) -> Map<Text, Schedule> {
+  claim if succeeds { has_decoded<WindowRow>(rows_in(text)) }
+  claim if succeeds {
+    every csv.Reader.decode<WindowRow>(_, _) returned row {
+      result.get(row.schedule) is some(schedule)
+        and any window in schedule.windows { row.stands_for(window) }
+    }
+  }
+
+  claim if succeeds {
+    every name, schedule in result {
+      every window in schedule.windows {
+        any csv.Reader.decode<WindowRow>(_, _) returned row {
+          row.schedule == name and row.stands_for(window)
+        }
+      }
+    }
+  }
+
   var schedules = Map<Text, Schedule>()
   each_row<WindowRow>(text, row => {
     if row.schedule.is_empty() { fail BadRow { message: "the schedule has no name" } }
@@ -108,8 +213,28 @@ fn parse_time_of_day(text: Str) -> ClockTime? { ClockTime.of(try parse_clock(tex
 data LampRow { lamp: Text, latitude: Latitude, longitude: Longitude, watts: Watts, schedule: Text }
 LampRow is csv.Csv
 
+spec fn LampRow.stands_for(self, lamp: Lamp, schedules: Map<Text, Schedule>) -> Bool {
+  lamp.name == @lamp
+    and identical(lamp.place, Place { latitude: @latitude, longitude: @longitude })
+    and lamp.watts == @watts
+    and (if @schedule.is_empty() {
+      lamp.schedule.windows.is_empty()
+    } else {
+      schedules.get(@schedule) == lamp.schedule
+    })
+    and lamp.outages.is_empty()
+}
+
 // Returns the lamps by name, in the file's order, with no outages yet.
 pub fn read_lamps(text: Str, schedules: Map<Text, Schedule>) -> Map<Text, Lamp> {
+  claim if succeeds { has_decoded<LampRow>(rows_in(text)) }
+  claim if succeeds { result.size == csv.Reader.decode<LampRow>.calls.size }
+  claim if succeeds {
+    every csv.Reader.decode<LampRow>(_, _) returned row {
+      result.get(row.lamp) is some(lamp) and row.stands_for(lamp, schedules)
+    }
+  }
+
   var lamps = Map<Text, Lamp>()
   each_row<LampRow>(text, row => {
     if row.lamp.is_empty() { fail BadRow { message: "the lamp has no name" } }
@@ -152,6 +277,7 @@ spec fn OutageRow.stands_for(self, outage: Outage, clocks: Clocks) -> Bool {
 
 // Gives each lamp its outages.
 pub fn read_outages(text: Str, clocks: Clocks, edit lamps: Map<Text, Lamp>) {
+  claim if succeeds { has_decoded<OutageRow>(rows_in(text)) }
   claim if succeeds {
     every csv.Reader.decode<OutageRow>(_, _) returned row {
       lamps.get(row.lamp) is some(lamp)

@@ -76,6 +76,22 @@ test "a lamp has a place, its watts and perhaps a schedule" {
   expect lamps["a"].schedule == Schedule.undimmed()
 }
 
+// The proofs stop short of which cell goes in which field, so this tries each order of the columns.
+test "a lamp's cells are found by their column's name" {
+  var cells = [
+    (" LAMP", " b"),
+    ("Latitude", "51.5"),
+    ("longitude ", "-0.12"),
+    ("Watts", "70.5 "),
+    ("schedule", "night"),
+    ("remark", "7"),
+  ]
+  for at in 1..cells.size { cells.swap(at, each(0..at + 1)) }
+  schedules = read_schedules("percent,to,schedule,from\n50,05:00,night,23:00")
+  text = "{cells.map(cell => cell.0).join(",")}\n{cells.map(cell => cell.1).join(",")}"
+  expect read_lamps(text, schedules) == lamps_of("b,51.5,-0.12,70.5,night")
+}
+
 table BadLamps     | rows: Str            | message: Str {
   no_name          | ",0,0,1,"            | "the lamp has no name, on line 2"
   escape           | "a\u{1b},0,0,1,"     | "the lamp's name has a control character, on line 2"
@@ -111,6 +127,12 @@ test "an outage belongs to its own lamp, and may not have ended" {
     Outage { start: utc("2026-07-01T22:00"), end: utc("2026-07-02T00:00") },
     Outage { start: utc("2026-12-01T00:00"), end: Int.max_value() },
   ]
+}
+
+test "an outage's cells are found by their column's name, and only a blank row is ignored" {
+  expect outages_of("End,lamp,start,remark\n , ,,\n1970-01-01 00:02 , a,1970-01-01 00:01,\n")
+    == [Outage { start: 60, end: 120 }]
+  expect outages_of("End,lamp,start,remark\n,,,a fuse blew\n") fails Mistake { .. }
 }
 
 test "an outage is widened to whole seconds" {

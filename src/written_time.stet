@@ -10,7 +10,7 @@ spec fn two_digits(text: [u8], at: Int) -> Int? {
 }
 
 // The seconds after midnight that HH:MM or HH:MM:SS stands for, or none for any other text.
-spec fn written_clock(text: [u8]) -> Int? {
+pub spec fn written_clock(text: [u8]) -> Int? {
   if not (text.size == 5 or (text.size == 8 and text[5] == ':')) or text[2] != ':' { return none }
   hours = two_digits(text, 0) else return none
   minutes = two_digits(text, 3) else return none
@@ -20,7 +20,7 @@ spec fn written_clock(text: [u8]) -> Int? {
 }
 
 // The seconds ahead of UTC that an offset stands for.
-spec fn written_offset(text: [u8]) -> Int? {
+pub spec fn written_offset(text: [u8]) -> Int? {
   if text == "Z" { return 0 }
   if text.is_empty() or not (text[0] == '+' or text[0] == '-') { return none }
   size = written_clock(text[1..]) else return none
@@ -112,6 +112,14 @@ spec fn is_shown_at(text: [u8], clocks: Clocks, second: Int) -> Bool {
 pub spec fn falls_in(text: [u8], clocks: Clocks, second: Int) -> Bool {
   is_written_time(text)
     and every shown: Int { is_shown_at(text, clocks, shown) == (shown == second) }
+}
+
+// Whether a written time has an offset, and stands for the very start of `second`.
+pub spec fn is_exactly(text: [u8], second: Int) -> Bool {
+  is_written_time(text)
+    and not has_fraction(text)
+    and written_offset(text[offset_at(text)..]) is some(ahead)
+    and written_local(text) == second + ahead
 }
 
 // Reads a time such as 2026-03-29T01:00, 2026-03-29 01:00:30.5 or 2026-03-29T02:00+01:00.
