@@ -96,6 +96,13 @@ pub fn Lamp.meter(self, clocks: Clocks, angle: sun.Depression, period: Period) -
     }
   }
 
+  // Throughout the period, it's dark when it is at the lamp's own place, by the given angle.
+  claim every second: Int {
+    if period.first <= clocks.day_at(second) <= period.last {
+      result.is_dark.at(second) == sun.is_dark_at(@place, angle, second)
+    }
+  }
+
   (start, _) = around_day(period.first)
   (_, end) = around_day(period.last)
   Meter.new(clocks, sun.darkness(@place, angle, start, end), @outages, @schedule)

@@ -18,6 +18,7 @@ pub data Place { latitude: Latitude, longitude: Longitude }
 
 const half_day = seconds_per_day / 2
 const seconds_per_degree = 240.0   // The Earth turns once a day.
+const max_sundial_lead = 1800      // In seconds. It's about 1,000 in our time.
 const epoch_j2000 = 946_728_000.0  // Noon on 1 January 2000.
 const seconds_per_century = 36_525.0 * 86_400.0
 
@@ -56,19 +57,37 @@ fn position(second: F64) -> Position {
 // is positive at noon and negative at midnight.
 data Transit { second: Int, middle: F64, swing: F64 }
 
+// How many whole seconds a place's mean solar time is ahead of UTC.
+fn solar_offset(place: Place) -> Int {
+  claim -half_day <= result <= half_day
+
+  (place.longitude * seconds_per_degree).to_int() else panic("a longitude is finite")
+}
+
 // Transit 0 is the solar midnight that begins 1 January 1970, and transit 1 is that day's noon.
-fn transit(place: Place, number: Int) -> Transit {
+// Returns none if the formulas put it far from its mean time, as they do in no year from 0 to 9999.
+fn transit(place: Place, number: Int) -> Transit? {
+  claim if result is some(found) {
+    (found.second + solar_offset(place) - number * half_day).abs() <= max_sundial_lead
+  }
+
   mean_time = F64(number * half_day) - place.longitude * seconds_per_degree
   sun = position(mean_time)
+  expected = number * half_day - solar_offset(place)
+  second = try (mean_time - sun.sundial_lead).round()
+    .to_int(expected - max_sundial_lead, expected + max_sundial_lead)
+
   latitude = place.latitude.to_radians()
   swing = latitude.cos() * (1.0 - sun.sin_declination.powi(2)).sqrt()
   Transit {
-    second: (mean_time - sun.sundial_lead).round().to_int()
-      else panic("a transit's time is finite"),
+    second,
     middle: latitude.sin() * sun.sin_declination,
     swing: if number.floor_mod(2) == 1 { swing } else { -swing },
   }
 }
+
+// A height is the sine of an elevation.
+fn Transit.is_below(self, height: F64) -> Bool { @middle + @swing < height }
 
 // Returns the sine of the sun's elevation, `elapsed` seconds after `from`. The declination moves by
 // at most a fifth of a degree before `to`, and so is taken to move evenly.
@@ -79,27 +98,94 @@ fn height_between(from: Transit, to: Transit, elapsed: Int) -> F64 {
   middle + swing * (pi * share).cos()
 }
 
+// Returns the second of the dusk or the dawn between two transits, of which only one is dark.
+fn crossing(from: Transit, to: Transit, height: F64) -> Int {
+  require from.second < to.second
+  claim from.second <= result <= to.second
+
+  // The sun is on the old side of the angle a second before, and on the new side then.
+  claim result == from.second
+    or (height_between(from, to, result - 1 - from.second) < height) == from.is_below(height)
+  claim result == to.second
+    or (height_between(from, to, result - from.second) < height) != from.is_below(height)
+
+  was_below = from.is_below(height)
+  from.second + (to.second - from.second).partition_point(elapsed => {
+    (height_between(from, to, elapsed) < height) == was_below
+  })
+}
+
+// Whether the sun is more than `angle` below the horizon at one second, whatever period that is in.
+// That `transit` and `height_between` match the real sun is only tested.
+pub spec fn is_dark_at(place: Place, angle: Depression, second: Int) -> Bool {
+  is_below_at(place, -angle.to_radians().sin(), second)
+}
+
+spec fn is_below_at(place: Place, height: F64, second: Int) -> Bool {
+  number = latest_transit(place, second)
+  from = transit(place, number) else return false
+  to = transit(place, number + 1) else return false
+  is_below_between(from, to, height, second)
+}
+
+spec fn is_below_between(from: Transit, to: Transit, height: F64, second: Int) -> Bool {
+  if from.is_below(height) == to.is_below(height) or to.second <= from.second {
+    return from.is_below(height)
+  }
+
+  if second < crossing(from, to, height) { from.is_below(height) } else { to.is_below(height) }
+}
+
+// The number of the last transit that has happened by `second`.
+spec fn latest_transit(place: Place, second: Int) -> Int {
+  nearest = (second + solar_offset(place) + half_day / 2).floor_div(half_day)
+  if transit(place, nearest) is some(near) and near.second <= second {
+    nearest
+  } else {
+    nearest - 1
+  }
+}
+
 // Returns a timeline that's true while the sun is more than `angle` below the horizon. It's good
 // for the seconds from `start` up to `end`, and each of its changes is a dusk or a dawn.
 pub fn darkness(place: Place, angle: Depression, start: Int, end: Int) -> Timeline<Bool> {
-  dark_below = -angle.to_radians().sin()
+  claim every second in start..end { result.at(second) == is_dark_at(place, angle, second) }
+
+  times_below(place, -angle.to_radians().sin(), start, end)
+}
+
+fn times_below(place: Place, height: F64, start: Int, end: Int) -> Timeline<Bool> {
+  claim every second in start..end { result.at(second) == is_below_at(place, height, second) }
 
   // The longitude moves a transit by up to one half day, and the equation of time by a little more.
   first = start.floor_div(half_day) - 2
   last = end.ceil_div(half_day) + 2
 
-  var from = transit(place, first)
-  var is_dark = from.middle + from.swing < dark_below
-  var dark = Timeline.constant(is_dark)
-  for number in first + 1..=last {
-    to = transit(place, number)
-    if (to.middle + to.swing < dark_below) != is_dark {
-      wait = (to.second - from.second).partition_point(elapsed => {
-        (height_between(from, to, elapsed) < dark_below) == is_dark
-      })
+  var from = transit(place, first) else sundial_is_off()
+  var dark = Timeline.constant(from.is_below(height))
+  for number in first..last {
+    invariant transit(place, number) is some(latest) and identical(from, latest)
+    invariant every second: Int {
+      if second >= from.second { dark.at(second) == from.is_below(height) }
+    }
 
-      is_dark = not is_dark
-      dark.set_from(from.second + wait, is_dark)
+    invariant every second in start..from.second {
+      dark.at(second) == is_below_at(place, height, second)
+    }
+
+    to = transit(place, number + 1) else sundial_is_off()
+    prove every second in from.second..to.second { latest_transit(place, second) == number }
+
+    prove every second in from.second..to.second {
+      is_below_at(place, height, second) == is_below_between(from, to, height, second)
+    }
+
+    if to.is_below(height) != from.is_below(height) {
+      dark.set_from(crossing(from, to, height), to.is_below(height))
+    }
+
+    prove every second in from.second..to.second {
+      dark.at(second) == is_below_between(from, to, height, second)
     }
 
     from = to
@@ -107,3 +193,5 @@ pub fn darkness(place: Place, angle: Depression, start: Int, end: Int) -> Timeli
 
   dark
 }
+
+fn sundial_is_off() -> never { panic("a sundial is within half an hour of mean time") }

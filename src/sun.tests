@@ -101,3 +101,11 @@ test "a day's dusk and dawn don't depend on the period that's asked for" (
   expect short.changes.filter(change => start <= change.at < end)
     == long.changes.filter(change => start <= change.at < end)
 }
+
+// `darkness` panics if a sundial's lead passes `max_sundial_lead`. The lead changes by under a
+// minute a day, so a look every ten days leaves room for the days between.
+test "in every year that a date can have, a sundial is well within its limit" {
+  for day in -719_540..2_932_910 by 10 {
+    expect position(F64(day * seconds_per_day)).sundial_lead.abs() < F64(max_sundial_lead - 5 * 60)
+  }
+}
