@@ -78,7 +78,7 @@ These are proved, for any lamp, zone, schedule and outages once they've been rea
 
 These are only tested:
 - Which seconds are daylight. Dusk and dawn agree with a second solar formula to a fiftieth of a
-  degree, from 1950 to 2050. Other years use the same formulas, unchecked.
+  degree, from 1950 to 2050, or a twenty-fifth within half a degree of a pole. Other years use the same formulas, unchecked.
 - Reading the files and the options, printing the report, and the total of all the lamps.
   test/model.py compares the built program with a second-by-second model on real clock changes, and
   test/large.sh bills 5,000 lamps for a year, which takes about five seconds.

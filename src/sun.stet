@@ -2,7 +2,8 @@
 //
 // The sun only rises from solar midnight to solar noon, and only sinks from then to the next
 // midnight. So each of those half days has at most one dawn or dusk, which a binary search finds.
-// A half day that has none, as in a polar summer, needs no special case.
+// A half day that has none, as in a polar summer, needs no special case. Within half a degree of
+// a pole, the changing declination can turn the sun back a little, and that's ignored.
 import math { pi }
 import ./clocks { seconds_per_day }
 import ./timeline { Timeline }

@@ -64,6 +64,20 @@ fn almanac_elevation(place: Place, second: Int) -> F64 {
     .to_degrees()
 }
 
+// Compares one day's darkness with the almanac's, to `tolerance` degrees of the sun's elevation.
+fn expect_agreement(place: Place, angle: Depression, day: Int, tolerance: F64) {
+  (start, end) = (day * seconds_per_day, (day + 1) * seconds_per_day)
+  dark = darkness(place, angle, start, end)
+  for second in start..end by 600 {
+    depth = -almanac_elevation(place, second) - angle
+    if depth.abs() > tolerance { expect dark.run_from(second, end).value == (depth > 0.0) }
+  }
+
+  for change in dark.changes {
+    expect (almanac_elevation(place, change.at) + angle).abs() <= tolerance
+  }
+}
+
 type WholeLatitude = Int where -90 <= it <= 90
 type WholeLongitude = Int where -180 <= it <= 180
 type WholeAngle = Int where 0 <= it <= 90
@@ -75,16 +89,33 @@ test "darkness agrees with another formula, to a fiftieth of a degree" (
   below: WholeAngle,
   day: NearbyDay,
 ) {
-  place = Place { latitude: F64(north), longitude: F64(east) }
-  (start, end) = (day * seconds_per_day, (day + 1) * seconds_per_day)
-  dark = darkness(place, F64(below), start, end)
-  for second in start..end by 600 {
-    depth = -almanac_elevation(place, second) - F64(below)
-    if depth.abs() > 0.02 { expect dark.run_from(second, end).value == (depth > 0.0) }
-  }
+  expect_agreement(Place { latitude: F64(north), longitude: F64(east) }, F64(below), day, 0.02)
+}
 
-  for change in dark.changes {
-    expect (almanac_elevation(place, change.at) + F64(below)).abs() <= 0.02
+// Thousandths of a degree. The angles are those that towns use.
+type FineLatitude = Int where -89_500 <= it <= 89_500
+type FineLongitude = Int where -180_000 <= it <= 180_000
+type FineAngle = Int where 0 <= it <= 18_000
+
+test "it agrees between whole degrees too, up to half a degree from a pole" (
+  north: FineLatitude,
+  east: FineLongitude,
+  below: FineAngle,
+  day: NearbyDay,
+) {
+  place = Place { latitude: F64(north) / 1000.0, longitude: F64(east) / 1000.0 }
+  expect_agreement(place, F64(below) / 1000.0, day, 0.02)
+}
+
+// Here the declination can turn the sun back within a half day, so a shallow dawn and dusk can be
+// missed together. That's worst at about 89.9 degrees, where it passes a fiftieth of a degree.
+test "closer to a pole, it agrees to a twenty-fifth of a degree" {
+  latitude = each(1.0, -1.0) * each(89.6, 89.8, 89.88, 89.9, 89.92, 89.99)
+  equinox = utc(each("2026-03-20T00:00", "2026-09-23T00:00")) / seconds_per_day
+  for step in 0..40 {
+    for day in equinox - 2..=equinox + 2 {
+      expect_agreement(Place { latitude, longitude: 10.0 }, F64(step) * 0.01, day, 0.04)
+    }
   }
 }
 
