@@ -107,3 +107,66 @@ pub fn Lamp.meter(self, clocks: Clocks, angle: sun.Depression, period: Period) -
   (_, end) = around_day(period.last)
   Meter.new(clocks, sun.darkness(@place, angle, start, end), @outages, @schedule)
 }
+
+// The percentage of its watts that a lamp is charged for one second of a day, by the rules alone.
+spec fn Lamp.level_on(self, clocks: Clocks, angle: sun.Depression, day: Int, second: Int) -> Int {
+  opaque
+  if clocks.day_at(second) != day or is_unpowered(@outages, second) { return 0 }
+  if not sun.is_dark_at(@place, angle, second) { return 0 }
+  @schedule.windows.first_where(window => window.covers(clocks.time_at(second)))?.percent else 100
+}
+
+spec fn Day.is_owed_for(self, lamp: Lamp, clocks: Clocks, angle: sun.Depression) -> Bool {
+  @figures.stand_for(
+    seconds_around(@number)
+      .sum(second => if lamp.level_on(clocks, angle, @number, second) > 0 { 1 } else { 0 }),
+    seconds_around(@number).sum(second => lamp.level_on(clocks, angle, @number, second)),
+    lamp.watts,
+  )
+}
+
+// A lamp's bill from end to end: each day stands for its own watts, place, schedule and outages.
+pub proof fn bill_follows_the_rules(
+  lamp: Lamp,
+  clocks: Clocks,
+  angle: sun.Depression,
+  period: Period,
+) {
+  claim if lamp.meter(clocks, angle, period) returns meter {
+    if Bill.new(meter, lamp.watts, period) returns bill {
+      every day in bill.days { day.is_owed_for(lamp, clocks, angle) }
+    }
+  }
+
+  if lamp.meter(clocks, angle, period) returns meter {
+    if Bill.new(meter, lamp.watts, period) returns bill {
+      prove every day in bill.days { day.is_owed_for(lamp, clocks, angle) } by {
+        prove period.first <= day.number <= period.last
+        prove every second in seconds_around(day.number) {
+          meter.drawn_in(day.number, second) == lamp.level_on(clocks, angle, day.number, second)
+        }
+
+        same_levels(lamp, clocks, angle, meter, day)
+      }
+    }
+  }
+}
+
+proof fn same_levels(lamp: Lamp, clocks: Clocks, angle: sun.Depression, meter: Meter, day: Day) {
+  require day.is_charged_by(meter, lamp.watts)
+  require every second in seconds_around(day.number) {
+    meter.drawn_in(day.number, second) == lamp.level_on(clocks, angle, day.number, second)
+  }
+
+  claim day.is_owed_for(lamp, clocks, angle)
+
+  spec seconds = seconds_around(day.number)
+  prove seconds.sum(second => meter.drawn_in(day.number, second))
+    == seconds.sum(second => lamp.level_on(clocks, angle, day.number, second))
+  prove seconds.sum(second => meter.burned_in(day.number, second))
+    == seconds.sum(second => if lamp.level_on(clocks, angle, day.number, second) > 0 {
+      1
+    } else {
+      0
+    })
+}

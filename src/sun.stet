@@ -4,6 +4,9 @@
 // midnight. So each of those half days has at most one dawn or dusk, which a binary search finds.
 // A half day that has none, as in a polar summer, needs no special case. Within half a degree of
 // a pole, the changing declination can turn the sun back a little, and that's ignored.
+//
+// A claim can only add up `is_dark_at` over a day if the functions that it calls are sure to
+// return, which is why some of them claim that.
 import math { pi }
 import ./clocks { seconds_per_day }
 import ./timeline { Timeline }
@@ -60,6 +63,8 @@ data Transit { second: Int, middle: F64, swing: F64 }
 
 // How many whole seconds a place's mean solar time is ahead of UTC.
 fn solar_offset(place: Place) -> Int {
+  claim never panics
+  claim terminates
   claim -half_day <= result <= half_day
 
   (place.longitude * seconds_per_degree).to_int() else panic("a longitude is finite")
@@ -90,6 +95,10 @@ fn transit(place: Place, number: Int) -> Transit? {
 // A height is the sine of an elevation.
 fn Transit.is_below(self, height: F64) -> Bool { @middle + @swing < height }
 
+fn Transit.is_just_before(self, next: Transit) -> Bool {
+  0 < i128(next.second) - @second < seconds_per_day
+}
+
 // Returns the sine of the sun's elevation, `elapsed` seconds after `from`. The declination moves by
 // at most a fifth of a degree before `to`, and so is taken to move evenly.
 fn height_between(from: Transit, to: Transit, elapsed: Int) -> F64 {
@@ -101,7 +110,9 @@ fn height_between(from: Transit, to: Transit, elapsed: Int) -> F64 {
 
 // Returns the second of the dusk or the dawn between two transits, of which only one is dark.
 fn crossing(from: Transit, to: Transit, height: F64) -> Int {
-  require from.second < to.second
+  require from.is_just_before(to)
+  claim never panics
+  claim terminates
   claim from.second <= result <= to.second
 
   // The sun is on the old side of the angle a second before, and on the new side then.
@@ -116,10 +127,18 @@ fn crossing(from: Transit, to: Transit, height: F64) -> Int {
   })
 }
 
+// The height at which dusk and dawn fall.
+fn height_at(angle: Depression) -> F64 {
+  claim never panics
+  claim terminates
+
+  -angle.to_radians().sin()
+}
+
 // Whether the sun is more than `angle` below the horizon at one second, whatever period that is in.
 // That `transit` and `height_between` match the real sun is only tested.
 pub spec fn is_dark_at(place: Place, angle: Depression, second: Int) -> Bool {
-  is_below_at(place, -angle.to_radians().sin(), second)
+  is_below_at(place, height_at(angle), second)
 }
 
 spec fn is_below_at(place: Place, height: F64, second: Int) -> Bool {
@@ -130,7 +149,7 @@ spec fn is_below_at(place: Place, height: F64, second: Int) -> Bool {
 }
 
 spec fn is_below_between(from: Transit, to: Transit, height: F64, second: Int) -> Bool {
-  if from.is_below(height) == to.is_below(height) or to.second <= from.second {
+  if from.is_below(height) == to.is_below(height) or not from.is_just_before(to) {
     return from.is_below(height)
   }
 
@@ -152,7 +171,7 @@ spec fn latest_transit(place: Place, second: Int) -> Int {
 pub fn darkness(place: Place, angle: Depression, start: Int, end: Int) -> Timeline<Bool> {
   claim every second in start..end { result.at(second) == is_dark_at(place, angle, second) }
 
-  times_below(place, -angle.to_radians().sin(), start, end)
+  times_below(place, height_at(angle), start, end)
 }
 
 fn times_below(place: Place, height: F64, start: Int, end: Int) -> Timeline<Bool> {
