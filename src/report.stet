@@ -6,6 +6,16 @@ import ./clocks { ClockTime, Clocks, around_day, seconds_per_day }
 import ./sun { Depression }
 import ./timeline { Timeline }
 
+const header: List<Text> = ["lamp", "date", "dawn", "dusk", "burn_hours", "kwh", "note"]
+
+// Whether a row has this name, and these figures under their own headings.
+spec fn shows(cells: [Text], lamp: Str, figures: Figures) -> Bool {
+  cells.size == header.size
+    and cells[0] == lamp
+    and cells[4] == "{figures.hours}"
+    and cells[5] == "{figures.energy}"
+}
+
 // Passes the report to `add` a lamp at a time, so that a large one needn't fit in memory.
 pub fn write<E>(
   lamps: [Lamp],
@@ -14,23 +24,87 @@ pub fn write<E>(
   period: Period,
   add: fn([u8]) fails E,
 ) {
+  // Each lamp is billed once, in order, by the clocks, angle and period that were given.
+  claim before write_lamp(_, lamp, its_clocks, its_angle, its_period) {
+    lamps.get(write_lamp.calls.size) is some(next)
+      and identical(lamp, next)
+      and its_clocks == clocks
+      and identical(its_angle, angle)
+      and its_period == period
+  }
+
+  claim if succeeds { write_lamp.calls.size == lamps.size }
+
+  // The total of all the lamps comes last, and is the sum of the totals that were written for them.
+  claim before write_total_of_all(_, totals) {
+    totals.size == lamps.size
+      and every index, total in totals { write_lamp.calls.get(index)?.result == total }
+  }
+
+  claim if succeeds { write_total_of_all.calls.size == 1 }
+
+  // The header is the only other row, and no row is left unsent. Turning rows into text is only
+  // tested.
+  claim if succeeds {
+    csv.Writer.write_row.calls.size == 2 + lamps.size * (period.last - period.first + 2)
+  }
+
+  claim if succeeds {
+    after csv.Writer.write_row(_, _) returned _ { send returned _ }
+  }
+
   var out = csv.Writer.for_people(',', line_ending: :lf), totals = List<Figures>()
-  out.write_row(["lamp", "date", "dawn", "dusk", "burn_hours", "kwh", "note"])
+  out.write_row(header)
 
-  for lamp in lamps {
-    meter = lamp.meter(clocks, angle, period)
-    lamp_bill = Bill.new(meter, lamp.watts, period)
-    for day in lamp_bill.days {
-      write_day(edit out, lamp.name, day, sky_on(day.number, clocks, meter.is_dark))
+  for done, lamp in lamps {
+    invariant csv.Writer.write_row.calls.size == 1 + done * (period.last - period.first + 2)
+
+    totals.push(write_lamp(edit out, lamp, clocks, angle, period))
+    send(edit out, add)
+  }
+
+  write_total_of_all(edit out, totals)
+  send(edit out, add)
+}
+
+fn send<E>(edit out: csv.Writer, add: fn([u8]) fails E) { add(out.take_text()) }
+
+// Writes a row for each day of the lamp's own bill, and then one for its total, which it returns.
+fn write_lamp(
+  edit out: csv.Writer,
+  lamp: Lamp,
+  clocks: Clocks,
+  angle: Depression,
+  period: Period,
+) -> Figures {
+  claim result == Bill.new(lamp.meter(clocks, angle, period), lamp.watts, period).total
+  claim csv.Writer.write_row.calls.size == period.last - period.first + 2
+  claim before csv.Writer.write_row(_, cells) {
+    owed = Bill.new(lamp.meter(clocks, angle, period), lamp.watts, period)
+    if owed.days.get(csv.Writer.write_row.calls.size) is some(day) {
+      shows(cells, lamp.name, day.figures) and cells[1] == "{time.Date.from_day_number(day.number)}"
+    } else {
+      shows(cells, lamp.name, owed.total) and cells[1] == "total"
     }
+  }
 
-    write_total(edit out, lamp.name, lamp_bill.total, note: "")
-    totals.push(lamp_bill.total)
-    add(out.take_text())
+  meter = lamp.meter(clocks, angle, period)
+  lamp_bill = Bill.new(meter, lamp.watts, period)
+  for day in lamp_bill.days {
+    write_day(edit out, lamp.name, day, sky_on(day.number, clocks, meter.is_dark))
+  }
+
+  write_total(edit out, lamp.name, lamp_bill.total, note: "")
+  lamp_bill.total
+}
+
+fn write_total_of_all(edit out: csv.Writer, totals: [Figures]) {
+  claim csv.Writer.write_row.calls.size == 1
+  claim before csv.Writer.write_row(_, cells) {
+    shows(cells, "", add_up(totals)) and cells[1] == "total"
   }
 
   write_total(edit out, "", add_up(totals), note: "all lamps")
-  add(out.take_text())
 }
 
 fn write_day(edit out: csv.Writer, lamp: Str, day: bill.Day, sky: Sky) {

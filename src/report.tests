@@ -37,6 +37,32 @@ test "each lamp has its days and its total, and the last row is the total of all
   ]
 }
 
+type WholeLatitude = Int where -90 <= it <= 90
+type SomeLamps = List<(WholeLatitude, u16)> where it.size <= 5
+
+// Returns a column of figures, without their decimal points.
+fn units_in(rows: [Text], column: Int) -> List<Int> {
+  rows.map(row => row.split(',').get(column)?.replace(".", "").to_int() else panic("not a figure"))
+}
+
+test "a lamp's rows are the same alone as among others, and the printed days add up" (
+  town: SomeLamps,
+) {
+  var lamps = List<Lamp>(), rows_alone = List<Text>()
+  for index, (latitude, watts) in town {
+    lamps.push(Lamp { ..lamp_at("L{index}", F64(latitude)), watts: bill.Power.units(Int(watts)) })
+    rows_alone.extend(report(lamps[index..], "2026-10-24", "2026-10-26")[1..5])
+  }
+
+  rows = report(lamps, "2026-10-24", "2026-10-26")
+  expect rows[1..rows.size - 1] == rows_alone
+
+  days = rows_alone.filter(row => not row.contains("total"))
+  for column in [4, 5] {
+    expect units_in(rows.last_items(1), column) == [units_in(days, column).sum()]
+  }
+}
+
 test "with no lamps, the total is nothing" {
   expect report([], "2026-01-01", "2026-01-01")[1..] == [",total,,,0.0000,0.000000,all lamps"]
 }
