@@ -33,7 +33,53 @@ fn load<T: Owned, E: Shown>(file: cli.File, parse: fn(Str) -> T fails E) -> T {
   parse(text) catch e { fail Failure.bad_input("{file.text()}: {e}") }
 }
 
+// Whether `text` is what reading the file gave.
+spec fn was_read(file: cli.File, text: Str) -> Bool {
+  any io.read_text(path, _) returned contents { path == file.path() and contents == text }
+}
+
 fn run(options: Options) {
+  // Nothing is printed until each file that was given has been read and has no mistake.
+  claim never uses Stdout except [io.with_stdout]
+  claim before io.with_stdout(_) {
+    (any inputs.read_zone(text) returned _ { was_read(options.zone, text) })
+      and (any inputs.read_lamps(text, _) returned _ { was_read(options.lamps, text) })
+      and (if options.schedules is some(file) {
+        any inputs.read_schedules(text) returned _ { was_read(file, text) }
+      })
+      and (if options.outages is some(file) {
+        any inputs.read_outages(text, _, _) returned _ { was_read(file, text) }
+      })
+  }
+
+  // Each step gets what the earlier ones read.
+  claim before inputs.read_lamps(_, schedules) {
+    if options.schedules is none {
+      schedules.is_empty()
+    } else {
+      last inputs.read_schedules returned found and identical(found, schedules)
+    }
+  }
+
+  claim before inputs.read_outages(_, clocks, lamps) {
+    (last inputs.read_zone returned zone and zone == clocks)
+      and (last inputs.read_lamps returned found and identical(found, lamps))
+  }
+
+  claim before report.write(lamps, clocks, angle, period, _) {
+    (last inputs.read_zone returned zone and zone == clocks)
+      and identical(angle, options.angle)
+      and period.first == options.from.day_number()
+      and period.last == options.to.day_number()
+      and if options.outages is none {
+        last inputs.read_lamps returned found and identical(lamps, found.values())
+      } else {
+        any inputs.read_outages(_, _, found) returned _ { identical(lamps, found.values()) }
+      }
+  }
+
+  claim if succeeds { report.write returned _ and report.write.calls.size == 1 }
+
   clocks = load(options.zone, inputs.read_zone)
   schedules = if options.schedules is some(file) {
     load(file, inputs.read_schedules)
@@ -63,6 +109,9 @@ fn report_error(exit_code: u8, message: Str) -> u8 {
 }
 
 fn main() -> u8 {
+  claim never uses Stdout except [run, cli.read, cli.report]
+  claim if run failed _ { result != 0 }
+
   // A second --outages mustn't quietly take the place of the first.
   options = cli.read<Options>("lamp-hours", reject_repeats: true) catch e { return cli.report(e) }
   run(options) catch failure {
