@@ -96,8 +96,8 @@ def make_lamps(rng, latitude, longitude, start, end):
     still_out = ((start + 3 * DAY + rng.randrange(DAY // 2)) * 1000, None)
     return [
         Lamp("b", latitude, longitude, "73.125", "night", random_outages(rng, start, end)),
-        Lamp("a", latitude, longitude, "150", "Night", random_outages(rng, start, end) + [still_out]),
-        Lamp("A", latitude, far_east, "18.5", "", []),
+        Lamp("A", latitude, longitude, "150", "Night", random_outages(rng, start, end) + [still_out]),
+        Lamp("a", latitude, far_east, "18.5", "", []),
         Lamp("a, 2", -latitude, far_east, "999.999", "night", random_outages(rng, start, end)),
     ]
 
