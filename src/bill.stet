@@ -141,17 +141,13 @@ pub proof fn bill_follows_the_rules(
   if lamp.meter(clocks, angle, period) returns meter {
     if Bill.new(meter, lamp.watts, period) returns bill {
       prove every day in bill.days { day.is_owed_for(lamp, clocks, angle) } by {
-        prove period.first <= day.number <= period.last
-        prove every second in seconds_around(day.number) {
-          meter.drawn_in(day.number, second) == lamp.level_on(clocks, angle, day.number, second)
-        }
-
         same_levels(lamp, clocks, angle, meter, day)
       }
     }
   }
 }
 
+// If the meter and the rules agree on each second, they agree on the day.
 proof fn same_levels(lamp: Lamp, clocks: Clocks, angle: sun.Depression, meter: Meter, day: Day) {
   require day.is_charged_by(meter, lamp.watts)
   require every second in seconds_around(day.number) {
@@ -163,10 +159,4 @@ proof fn same_levels(lamp: Lamp, clocks: Clocks, angle: sun.Depression, meter: M
   spec seconds = seconds_around(day.number)
   prove seconds.sum(second => meter.drawn_in(day.number, second))
     == seconds.sum(second => lamp.level_on(clocks, angle, day.number, second))
-  prove seconds.sum(second => meter.burned_in(day.number, second))
-    == seconds.sum(second => if lamp.level_on(clocks, angle, day.number, second) > 0 {
-      1
-    } else {
-      0
-    })
 }

@@ -204,10 +204,6 @@ fn times_below(place: Place, height: F64, start: Int, end: Int) -> Timeline<Bool
       dark.set_from(crossing(from, to, height), to.is_below(height))
     }
 
-    prove every second in from.second..to.second {
-      dark.at(second) == is_below_between(from, to, height, second)
-    }
-
     from = to
   }
 
