@@ -46,6 +46,9 @@ spec fn has_decoded<T: csv.Csv + Owned>(rows: [List<List<u8>>]) -> Bool {
 // Columns are found by name, in any order or case, and other columns are ignored.
 fn each_row<T: csv.Csv + Owned>(text: Str, handle: fn(T) fails BadRow) {
   claim if succeeds { has_decoded<T>(rows_in(text)) }
+  claim before csv.Reader.decode<T>(from, _) {
+    any cells in rows_in(text) { csv.has_same_cells([from.row], [cells]) }
+  }
 
   var reader = csv.named_reader(text, ',')
   reader.rename_columns(name => name.trim().lower_ascii())
@@ -232,6 +235,12 @@ pub fn read_lamps(text: Str, schedules: Map<Text, Schedule>) -> Map<Text, Lamp> 
   claim if succeeds {
     every csv.Reader.decode<LampRow>(_, _) returned row {
       result.get(row.lamp) is some(lamp) and row.stands_for(lamp, schedules)
+    }
+  }
+
+  claim if succeeds {
+    every name, _ in result {
+      any csv.Reader.decode<LampRow>(_, _) returned row { row.lamp == name }
     }
   }
 
