@@ -64,23 +64,57 @@ totals are the sums of the printed figures. `dawn` and `dusk` are local times. T
 | `the clocks skip this day` | The zone jumped over the whole date. |
 
 ## What's proved, and what's tested
-These are proved, for any lamp, zone, schedule and outages once they've been read:
-- A second inside any of a lamp's outages costs nothing, and nor does one in daylight. Any other
-  second is charged at the level that the schedule gives for the time on the clock. So outages that
+The proofs are about runs that don't crash, and they rely on the claims of Stet's own libraries.
+
+**Reading the files.** These are proved:
+- Nothing of the report is printed until every file that was given has been read and accepted. A run
+  that fails doesn't exit with 0.
+- No row is skipped unless it's blank. Each becomes its own lamp, window, clock change or outage,
+  with what that row says, and there are no others.
+- An outage goes to the lamp that its row names and to no other. It covers all of the written time,
+  widened to whole seconds, and no more. One that ends in an earlier second than it starts is
+  refused, and times that each mean one moment are accepted if the end is in a later second or is
+  empty.
+- A time with an offset is the second at which clocks with that offset showed it. A local time is
+  accepted if, and only if, the clocks showed it exactly once.
+- No schedule has two levels for one time.
+
+These proofs leave one step to the csv library: matching a row's cells to the columns, trimming
+them, and reading their numbers. That's only tested. So are reading the options, the order of the
+lamps, the other refusals and their messages, and that a whole file with no mistake is accepted.
+
+**Billing a lamp.** These are proved, for any lamp, zone, angle and period:
+- A second inside any of the lamp's outages costs nothing, and nor does one in daylight. Any other
+  second is charged at the level that its schedule gives for the time on the clock. So outages that
   overlap are subtracted only once.
-- A lamp's bill has each day of the period once. A day's figures are the sum over exactly the real
-  seconds at which the clocks showed that date, rounded down. So a repeated hour counts twice, and a
-  skipped hour never counts.
-- On no day does a lamp burn for longer than it had power.
-- A lamp's total is exactly the sum of its days.
-- No schedule has two levels for one time, and a local time is accepted only if the clocks showed it
-  exactly once.
+- At each second of the period, daylight is what the solar formulas give for the lamp's own place
+  and the given angle. It doesn't depend on where the period begins or ends.
+- The bill has each day of the period once. A day's figures are the sum over exactly the real
+  seconds at which the clocks showed that date, at the lamp's own watts, rounded down. So a repeated
+  hour counts twice, and a skipped hour never counts.
+- On no day does the lamp burn for longer than it had power.
+- Its total is exactly the sum of its days.
 
-These are only tested:
-- Which seconds are daylight. Dusk and dawn agree with a second solar formula to a fiftieth of a
-  degree, from 1950 to 2050, or a twenty-fifth within half a degree of a pole. Other years use the same formulas, unchecked.
-- Reading the files and the options, printing the report, and the total of all the lamps.
-  test/model.py compares the built program with a second-by-second model on real clock changes, and
-  test/large.sh bills 5,000 lamps for a year, which takes about five seconds.
+That the formulas match the real sun is only tested. From 1950 to 2050, dusk and dawn agree with a
+second formula to a fiftieth of a degree. Within half a degree of a pole that can be missed, and
+they're tested to a twenty-fifth, at the equinoxes of 2026. Other years use the same formulas,
+unchecked.
 
-The absence of crashes isn't proved. Arithmetic is checked at run time, so it can't silently overflow.
+**The report.** These are proved:
+- It has each lamp that was read, once, billed by the zone, angle and period that were given.
+- A lamp's rows have its name, and the dates, burn hours and kWh of its own bill, followed by that
+  bill's total.
+- The last row is exactly the sum of the lamps' totals.
+
+These proofs stop at a row's cells. Writing those as CSV is only tested, and so are the header and
+the `dawn`, `dusk` and `note` columns.
+
+**Checked at run time.** The absence of crashes isn't proved. Arithmetic is checked, so it can't
+silently overflow, and that the limit on watts keeps a total in range is only tested. The proof
+about daylight needs each solar noon and midnight to be within half an hour of its mean time. That's
+checked on every call, and tested for the years 0 to 9999.
+
+**The built program.** test/model.py compares it with a second-by-second model on real clock
+changes. Each run has four lamps, which differ in place, watts, schedule and outages. It's skipped
+on a machine with no time zone database. test/large.sh bills 5,000 lamps for a year, which takes
+about five seconds.
