@@ -166,3 +166,11 @@ test "mistakes in the outages" {
     == "start: 2026-03-29 01:30 never happened, since the clocks skipped it, on line 2"
   expect outage_mistake("a,2026-10-25 01:30,").contains("so add its UTC offset")
 }
+
+// To a CSV reader, the first ditto mark opens a quoted cell and the second closes it.
+test "ditto marks don't hide a row" {
+  rows = "b,2026-10-24 20:00,,\"\na,2026-10-24 20:00,,\"\n"
+  expect outages_of("lamp,start,end,cause\nb,2026-10-23 20:00,,storm\n{rows}") fails Mistake {
+    message: `a quote runs on into another row (write a ditto mark as """"), on line 3`,
+  }
+}
