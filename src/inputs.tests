@@ -174,3 +174,33 @@ test "ditto marks don't hide a row" {
     message: `a quote runs on into another row (write a ditto mark as """"), on line 3`,
   }
 }
+
+// What a clerk may type in a column that's ignored, and whether that's a whole CSV cell.
+table Remark | typed: Str                           | is_whole: Bool {
+  empty      | ""                                   | true
+  plain      | "storm"                              | true
+  quoted     | `"storm, then flood"`                | true
+  two_lines  | "\"storm, then flood\nfuse, cable\"" | true
+  safe_ditto | `""""`                               | true
+  ditto      | `"`                                  | false
+  unclosed   | `"storm, then flood`                 | false
+  inches     | `pole 6"`                            | false
+}
+
+test "whatever the remarks are, a file gives every outage that was typed or is refused" {
+  (column, line_end) = (each(0..=3), each("\n", "\r\n"))
+  remarks = [each(Remark.all), each(Remark.all), each(Remark.all)]
+  var rows: List<List<Text>> = [
+    ["lamp", "start", "end"],
+    ["a", "1970-01-01 00:01", "1970-01-01 00:02"],
+    ["a", "1970-01-01 00:03", "1970-01-01 00:04"],
+  ]
+  for index, remark in remarks { rows[index].insert(column, remark.typed) }
+
+  found = outages_of(rows.map(row => row.join(",")).join(line_end)) catch _ {
+    expect not remarks.all(remark => remark.is_whole)
+    return
+  }
+
+  expect found == [Outage { start: 60, end: 120 }, Outage { start: 180, end: 240 }]
+}
