@@ -43,6 +43,17 @@ spec fn has_decoded<T: csv.Csv + Owned>(rows: [List<List<u8>>]) -> Bool {
   }
 }
 
+// Two stray quotes, such as ditto marks, make one valid row of all the lines between them. That
+// shows as a row with several lines that each have enough commas to be the whole of it.
+fn check_is_one_row(cells: [Text], line: Int) {
+  if not cells.any(cell => cell.has('\n')) { return }
+  if cells.join(",").lines().count(part => part.count(",") >= cells.size - 1) > 1 {
+    fail Mistake {
+      message: "a quote runs on into another row (write a ditto mark as \"\"\"\"), on line {line}",
+    }
+  }
+}
+
 // Columns are found by name, in any order or case, and other columns are ignored.
 fn each_row<T: csv.Csv + Owned>(text: Str, handle: fn(T) fails BadRow) {
   claim if succeeds { has_decoded<T>(rows_in(text)) }
@@ -51,6 +62,7 @@ fn each_row<T: csv.Csv + Owned>(text: Str, handle: fn(T) fails BadRow) {
   }
 
   var reader = csv.named_reader(text, ',')
+  check_is_one_row(reader.names, reader.line)
   reader.rename_columns(name => name.trim().lower_ascii())
 
   // Without this, a file with no header would lose its only row and not be noticed.
@@ -69,6 +81,7 @@ fn each_row<T: csv.Csv + Owned>(text: Str, handle: fn(T) fails BadRow) {
 
     spec done += 1
     if reader.row.all(cell => cell.is_blank()) { continue }
+    check_is_one_row(reader.row, reader.line)
     row = reader.decode<T>(csv.RecordOptions { trim_cells: true })
     handle(row) catch bad {
       fail Mistake { message: "{bad.message}, on line {reader.line}" }
