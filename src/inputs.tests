@@ -204,3 +204,10 @@ test "whatever the remarks are, a file gives every outage that was typed or is r
 
   expect found == [Outage { start: 60, end: 120 }, Outage { start: 180, end: 240 }]
 }
+
+test "a no-break space after a name doesn't make another schedule or lamp" {
+  rows = "night,22:00,23:00,50\nnight\u{a0},23:00,05:00,0"
+  expect read_schedules("schedule,from,to,percent\n{rows}").keys() == ["night"]
+  expect lamp_mistake("a,0,0,1,\na\u{a0},0,0,1,") == `the lamp "a" is listed twice, on line 3`
+  expect lamp_mistake("{each("\u{a0}", "\u{200b}")},0,0,1,") == "the lamp has no name, on line 2"
+}
