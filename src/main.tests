@@ -116,3 +116,26 @@ test "a reader that goes away ends the tool with 141" with scenarios {
     expect process.wait_for_exit(1m) == 141
   })
 }
+
+fn ExampleFile.rows(self) -> List<List<Text>> {
+  @contents.lines().map(line => line.split(',').map(cell => Text(cell)))
+}
+
+// Expects the example's report when one of its files has these rows in place of its own.
+fn expect_same_report(file: ExampleFile, rows: [List<Text>]) {
+  with_tool(() => {
+    expected = run_command("{files} {october}").stdout
+    write_file(file.path, rows.map(row => row.join(",")).join("\n"))
+    expect run_command("{files} {october}") == CommandResult { stdout: expected }
+  })
+}
+
+const spaces: List<Text> = [" ", "\t", "\u{a0}", "\u{2009}", "\u{202f}", "\u{3000} "]
+
+test "no kind of space around any cell changes the report" with scenarios {
+  (file, space) = (each(ExampleFile.all), spaces[each(0..spaces.size)])
+  var rows = file.rows()
+  (row, column) = (each(0..rows.size), each(0..rows[0].size))
+  rows[row][column] = "{space}{rows[row][column]}{space}"
+  expect_same_report(file, rows)
+}
