@@ -19,9 +19,9 @@
 - Time is counted in whole seconds. An outage with a fraction of a second is widened to whole seconds, and leap seconds are ignored.
 - An outage's time needs a time of day. A date alone is refused, since it could mean either end of that day.
 - An outage for a lamp that isn't listed is refused, even if it's outside the period. So is one that ends before it starts, and a lamp whose schedule isn't listed.
-- Columns may be in any order or case. Other columns, blank rows and spaces around a cell are ignored. The names of lamps and schedules have to match exactly.
+- Columns may be in any order or case. Other columns, blank rows and spaces of any kind around a cell are ignored. A quoted cell has to have its spaces inside the quotes. The names of lamps and schedules have to match exactly.
 - A quoted cell may run over several lines. But a row is refused if two of its lines each have enough commas to be a whole row, since that's what stray quotes and ditto marks make.
-- A lamp's name can't be empty or have a control character. One that a spreadsheet would run as a formula is printed after a `'`.
+- A lamp's name can't be blank or have a control character. One that a spreadsheet would run as a formula is printed after a `'`.
 - Lamps are reported in the order of their file. A day with two dusks or dawns lists both, with a space between them.
 - `--angle` is from 0 to 90. A negative angle is refused, since it's most likely an elevation given by mistake. Nothing is added for refraction or height.
 - An option that's given twice is refused.

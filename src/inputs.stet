@@ -1,6 +1,7 @@
 // Reads the clerk's CSV files. The first mistake stops the run, since skipping a row could change
 // the bill.
 import csv
+import unicode
 import ./bill { Lamp, Watts }
 import ./clocks { ClockTime, Clocks, Offset }
 import ./dimming { Percent, Schedule, Window }
@@ -34,12 +35,11 @@ spec fn is_blank_row(cells: [List<u8>]) -> Bool {
 }
 
 // Whether each row that isn't blank has been decoded. The readers' claims go on from there, and say
-// what became of each decoded row. Which cell goes in which field is up to the csv module.
+// what became of each decoded row. Which cell goes in which field is only tested.
 spec fn has_decoded<T: csv.Csv + Owned>(rows: [List<List<u8>>]) -> Bool {
   every cells in rows {
-    is_blank_row(cells) or any csv.Reader.decode<T>(reader, _) returned _ {
-      csv.has_same_cells([reader.row], [cells])
-    }
+    is_blank_row(cells)
+      or any decode_row<T>(row, _, _) returned _ { csv.has_same_cells([row], [cells]) }
   }
 }
 
@@ -54,23 +54,38 @@ fn check_is_one_row(cells: [Text], line: Int) {
   }
 }
 
+// Returns the position of each field's column. Without this check, a file with no header would lose
+// its only row and not be noticed.
+fn find_columns<T: csv.Csv>(header: [Text]) -> List<Int> {
+  csv.column_names<T>().map(column => {
+    header.find(column) else fail Mistake { message: "the header has no column \"{column}\"" }
+  })
+}
+
+// The csv module only decodes a row that it has read, and only trims ASCII spaces. So it's given a
+// small file with just these columns, already trimmed.
+fn decode_row<T: csv.Csv + Owned>(row: List<Text>, columns: [Int], line: Int) -> T {
+  var out = csv.Writer.for_programs(',')
+  out.write_row(csv.column_names<T>())
+  out.write_row(columns.map(at => Text(unicode.trim(row[at]))))
+  trimmed = out.take_text()
+
+  var reader = csv.named_reader(trimmed, ',')
+  if not reader.next() { panic("a row of several cells isn't a blank line") }
+  reader.decode<T>() catch wrong { fail csv.RecordError { ..wrong, line } }
+}
+
 // Columns are found by name, in any order or case, and other columns are ignored.
 fn each_row<T: csv.Csv + Owned>(text: Str, handle: fn(T) fails BadRow) {
   claim if succeeds { has_decoded<T>(rows_in(text)) }
-  claim before csv.Reader.decode<T>(from, _) {
-    any cells in rows_in(text) { csv.has_same_cells([from.row], [cells]) }
+  claim before decode_row<T>(row, _, _) {
+    any cells in rows_in(text) { csv.has_same_cells([row], [cells]) }
   }
 
   var reader = csv.named_reader(text, ',')
   check_is_one_row(reader.names, reader.line)
-  reader.rename_columns(name => name.trim().lower_ascii())
-
-  // Without this, a file with no header would lose its only row and not be noticed.
-  for column in csv.column_names<T>() {
-    if not reader.names.has(column) {
-      fail Mistake { message: "the header has no column \"{column}\"" }
-    }
-  }
+  reader.rename_columns(name => unicode.trim(name).lower_ascii())
+  columns = find_columns<T>(reader.names)
 
   spec var done = 0
   while reader.next() {
@@ -82,7 +97,7 @@ fn each_row<T: csv.Csv + Owned>(text: Str, handle: fn(T) fails BadRow) {
     spec done += 1
     if reader.row.all(cell => cell.is_blank()) { continue }
     check_is_one_row(reader.row, reader.line)
-    row = reader.decode<T>(csv.RecordOptions { trim_cells: true })
+    row = decode_row<T>(reader.row, columns, reader.line)
     handle(row) catch bad {
       fail Mistake { message: "{bad.message}, on line {reader.line}" }
     }
@@ -112,17 +127,17 @@ spec fn ZoneRow.is_in(self, offsets: Timeline<Offset>) -> Bool {
 pub fn read_zone(text: Str) -> Clocks {
   claim if succeeds { has_decoded<ZoneRow>(rows_in(text)) }
   claim if succeeds {
-    every csv.Reader.decode<ZoneRow>(_, _) returned row { row.is_in(result.offsets) }
+    every decode_row<ZoneRow> returned row { row.is_in(result.offsets) }
   }
 
   // Neither the first offset nor a change is made up.
   claim if succeeds {
-    any csv.Reader.decode<ZoneRow>(_, _) returned row { row.from.is_empty() }
+    any decode_row<ZoneRow> returned row { row.from.is_empty() }
   }
 
   claim if succeeds {
     every change in result.offsets.changes {
-      any csv.Reader.decode<ZoneRow>(_, _) returned row { row.stands_for(change) }
+      any decode_row<ZoneRow> returned row { row.stands_for(change) }
     }
   }
 
@@ -133,9 +148,7 @@ pub fn read_zone(text: Str) -> Clocks {
 // Returns none if there are no rows.
 fn read_offsets(text: Str) -> Timeline<Offset>? {
   claim if succeeds {
-    every csv.Reader.decode<ZoneRow>(_, _) returned row {
-      result is some(offsets) and row.is_in(offsets)
-    }
+    every decode_row<ZoneRow> returned row { result is some(offsets) and row.is_in(offsets) }
   }
 
   var offsets: Timeline<Offset>? = none
@@ -187,7 +200,7 @@ spec fn WindowRow.stands_for(self, window: Window) -> Bool {
 pub fn read_schedules(text: Str) -> Map<Text, Schedule> {
   claim if succeeds { has_decoded<WindowRow>(rows_in(text)) }
   claim if succeeds {
-    every csv.Reader.decode<WindowRow>(_, _) returned row {
+    every decode_row<WindowRow> returned row {
       result.get(row.schedule) is some(schedule)
         and any window in schedule.windows { row.stands_for(window) }
     }
@@ -196,9 +209,7 @@ pub fn read_schedules(text: Str) -> Map<Text, Schedule> {
   claim if succeeds {
     every name, schedule in result {
       every window in schedule.windows {
-        any csv.Reader.decode<WindowRow>(_, _) returned row {
-          row.schedule == name and row.stands_for(window)
-        }
+        any decode_row<WindowRow> returned row { row.schedule == name and row.stands_for(window) }
       }
     }
   }
@@ -244,22 +255,22 @@ spec fn LampRow.stands_for(self, lamp: Lamp, schedules: Map<Text, Schedule>) -> 
 // Returns the lamps by name, in the file's order, with no outages yet.
 pub fn read_lamps(text: Str, schedules: Map<Text, Schedule>) -> Map<Text, Lamp> {
   claim if succeeds { has_decoded<LampRow>(rows_in(text)) }
-  claim if succeeds { result.size == csv.Reader.decode<LampRow>.calls.size }
+  claim if succeeds { result.size == decode_row<LampRow>.calls.size }
   claim if succeeds {
-    every csv.Reader.decode<LampRow>(_, _) returned row {
+    every decode_row<LampRow> returned row {
       result.get(row.lamp) is some(lamp) and row.stands_for(lamp, schedules)
     }
   }
 
   claim if succeeds {
     every name, _ in result {
-      any csv.Reader.decode<LampRow>(_, _) returned row { row.lamp == name }
+      any decode_row<LampRow> returned row { row.lamp == name }
     }
   }
 
   var lamps = Map<Text, Lamp>()
   each_row<LampRow>(text, row => {
-    if row.lamp.is_empty() { fail BadRow { message: "the lamp has no name" } }
+    if row.lamp.is_blank() { fail BadRow { message: "the lamp has no name" } }
     if row.lamp.chars.any(char => char.is_unsafe_to_print()) {
       fail BadRow { message: "the lamp's name has a control character" }
     }
@@ -301,7 +312,7 @@ spec fn OutageRow.stands_for(self, outage: Outage, clocks: Clocks) -> Bool {
 pub fn read_outages(text: Str, clocks: Clocks, edit lamps: Map<Text, Lamp>) {
   claim if succeeds { has_decoded<OutageRow>(rows_in(text)) }
   claim if succeeds {
-    every csv.Reader.decode<OutageRow>(_, _) returned row {
+    every decode_row<OutageRow> returned row {
       lamps.get(row.lamp) is some(lamp)
         and any outage in lamp.outages { row.stands_for(outage, clocks) }
     }
@@ -311,7 +322,7 @@ pub fn read_outages(text: Str, clocks: Clocks, edit lamps: Map<Text, Lamp>) {
     (old lamps).get(name) is some(was)
       and identical(lamp, Lamp { ..was, outages: lamp.outages })
       and every outage in lamp.outages {
-        was.outages.has(outage) or any csv.Reader.decode<OutageRow>(_, _) returned row {
+        was.outages.has(outage) or any decode_row<OutageRow> returned row {
           row.lamp == name and row.stands_for(outage, clocks)
         }
       }
