@@ -211,3 +211,13 @@ test "a no-break space after a name doesn't make another schedule or lamp" {
   expect lamp_mistake("a,0,0,1,\na\u{a0},0,0,1,") == `the lamp "a" is listed twice, on line 3`
   expect lamp_mistake("{each("\u{a0}", "\u{200b}")},0,0,1,") == "the lamp has no name, on line 2"
 }
+
+test "a line of spaces, or two ignored columns with one name, isn't a mistake" {
+  row = "a,1970-01-01 00:01,1970-01-01 00:02"
+  text = each(
+    "lamp,start,end\n{row}\n \n",
+    ",,\nlamp,start,end\n{row}\n",
+    "lamp,start,end,note,Note\n{row},fuse,storm\n",
+  )
+  expect outages_of(text) == [Outage { start: 60, end: 120 }]
+}
