@@ -25,7 +25,13 @@ data BadRow { message: Text }
 
 // The cells of each row below a file's header.
 spec fn rows_in(text: [u8]) -> List<List<List<u8>>> {
-  csv.table_of(csv.after_records(csv.without_bom(text, true), ',', false, 1), ',')
+  below_header(csv.table_of(csv.without_bom(text, true), ','))
+}
+
+// The header is the first row that isn't blank.
+spec fn below_header(rows: [List<List<u8>>]) -> List<List<List<u8>>> {
+  first = rows.first() else return []
+  if is_blank_row(first) { below_header(rows[1..]) } else { rows[1..] }
 }
 
 spec fn is_blank_row(cells: [List<u8>]) -> Bool {
@@ -54,10 +60,36 @@ fn check_is_one_row(cells: [Text], line: Int) {
   }
 }
 
-// Returns the position of each field's column. Without this check, a file with no header would lose
-// its only row and not be noticed.
+// Returns the names of the columns, of which there are none if the whole file is blank.
+fn read_header(edit reader: csv.Reader) -> List<Text> {
+  proved require reader.separator_byte() == ',' and not reader.is_exact()
+  claim reader.separator_byte() == ',' and not reader.is_exact()
+  claim if succeeds {
+    csv.table_of(reader.remaining(), ',')
+      == below_header(csv.table_of((old reader).remaining(), ','))
+  }
+
+  while reader.next() {
+    invariant reader.separator_byte() == ',' and not reader.is_exact()
+    invariant below_header(csv.table_of(reader.remaining(), ','))
+      == below_header(csv.table_of((old reader).remaining(), ','))
+
+    if reader.row.all(cell => cell.is_blank()) { continue }
+    check_is_one_row(reader.row, reader.line)
+    return reader.row.map(name => unicode.trim(name).lower_ascii())
+  }
+
+  []
+}
+
+// Returns the position of each field's column. Each has to be there, or a file with no header would
+// lose its only row and not be noticed.
 fn find_columns<T: csv.Csv>(header: [Text]) -> List<Int> {
   csv.column_names<T>().map(column => {
+    if header.count(name => name == column) > 1 {
+      fail Mistake { message: "the header has more than one column \"{column}\"" }
+    }
+
     header.find(column) else fail Mistake { message: "the header has no column \"{column}\"" }
   })
 }
@@ -82,10 +114,10 @@ fn each_row<T: csv.Csv + Owned>(text: Str, handle: fn(T) fails BadRow) {
     any cells in rows_in(text) { csv.has_same_cells([row], [cells]) }
   }
 
-  var reader = csv.named_reader(text, ',')
-  check_is_one_row(reader.names, reader.line)
-  reader.rename_columns(name => unicode.trim(name).lower_ascii())
-  columns = find_columns<T>(reader.names)
+  // A reader that knew the names would refuse repeats among the other columns, and some blank rows.
+  var reader = csv.reader(text, ',')
+  header = read_header(edit reader)
+  columns = find_columns<T>(header)
 
   spec var done = 0
   while reader.next() {
@@ -96,6 +128,10 @@ fn each_row<T: csv.Csv + Owned>(text: Str, handle: fn(T) fails BadRow) {
 
     spec done += 1
     if reader.row.all(cell => cell.is_blank()) { continue }
+    if reader.row.size != header.size {
+      fail csv.ParseError { line: reader.line, kind: :wrong_cell_count }
+    }
+
     check_is_one_row(reader.row, reader.line)
     row = decode_row<T>(reader.row, columns, reader.line)
     handle(row) catch bad {

@@ -22,6 +22,7 @@ test "a file may be as a spreadsheet saves it" {
 
 test "mistakes in a zone" {
   expect zone_mistake("") == `the header has no column "from"`
+  expect zone_mistake("from,offset,From") == `the header has more than one column "from"`
   expect zone_mistake("from,offset\n") == "there's no row with an offset"
   expect zone_mistake("from,offset\n,1") == `offset: must be like +01:00, but is "1", on line 2`
   expect zone_mistake("from,offset\n,Z,Z")
