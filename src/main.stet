@@ -79,6 +79,7 @@ fn run(options: Options) {
   }
 
   claim if succeeds { report.write returned _ and report.write.calls.size == 1 }
+  claim if succeeds { io.with_stdout returned _ }
 
   clocks = load(options.zone, inputs.read_zone)
   schedules = if options.schedules is some(file) {
@@ -111,6 +112,9 @@ fn report_error(exit_code: u8, message: Str) -> u8 {
 fn main() -> u8 {
   claim never uses Stdout except [run, cli.read, cli.report]
   claim if run failed _ { result != 0 }
+
+  // Success means a whole report, unless cli says otherwise, as it does for --help.
+  claim if result == 0 { run returned _ or cli.report returned 0 }
 
   // A second --outages mustn't quietly take the place of the first.
   options = cli.read<Options>("lamp-hours", reject_repeats: true) catch e { return cli.report(e) }

@@ -43,8 +43,8 @@ pub fn write<E>(
 
   claim if succeeds { write_total_of_all.calls.size == 1 }
 
-  // The header is the only other row, and no row is left unsent. Turning rows into text is only
-  // tested.
+  // The header is the only other row, and a `send` follows each row. Turning rows into text, and
+  // that `send` passes on all of it, are only tested.
   claim if succeeds {
     csv.Writer.write_row.calls.size == 2 + lamps.size * (period.last - period.first + 2)
   }
