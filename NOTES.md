@@ -4,7 +4,10 @@
 - **Is a dimming level a share of power or of light?** It's taken as a share of the lamp's watts, so 50% costs half.
 - **Does dimming reduce burn hours?** It doesn't. An hour at 50% is one burn hour. A lamp at 0% is off, and isn't burning.
 - **Is "the period's total" the sum of the printed days, or the exact total rounded once?** It's the sum of the printed days, so that a day's figures are the same on every bill that includes it.
-- **Should a zone file say how far ahead it's good for?** It doesn't, so last year's file is accepted, and its last offset is used for all later days.
+- **Should a zone file say how far ahead it's good for?** It doesn't, so last year's file is accepted, and its last offset is used for all later days. Its first offset is used for all earlier days, too. With example/zone.csv, every local time in the summer of 2025 or 2028 is an hour out, with no warning, so an hour of an outage can be billed. The alternative is to have the file give the dates that it covers, and refuse any others.
+- **Should a schedule that no lamp uses be refused?** It isn't, so that one file can serve several towns. But a window that's typed under `Night` in place of `night` is then lost with no warning, and its hours are billed at full power.
+- **Should a file have to end with a line break?** It needn't, as CSV allows. So a file that was cut off after a last comma is read as a lamp with no schedule, or an outage with no end.
+- **Should a lamp within half a degree of a pole be refused?** It isn't, though a day near an equinox can be hours out there (3.9 at 89.9 degrees north on 2027-03-18, for an angle of 0.833).
 
 ## Rules that must always hold
 1. We never pay for a moment when a lamp had no power.
@@ -21,7 +24,7 @@
 - An outage for a lamp that isn't listed is refused, even if it's outside the period. So is one that ends before it starts, and a lamp whose schedule isn't listed.
 - Columns may be in any order or case. Other columns, blank rows and spaces of any kind around a cell are ignored. A quoted cell has to have its spaces inside the quotes. The names of lamps and schedules have to match exactly.
 - A quoted cell may run over several lines. But a row is refused if two of its lines each have enough commas to be a whole row, since that's what stray quotes and ditto marks make.
-- A lamp's name can't be blank or have a control character. One that a spreadsheet would run as a formula is printed after a `'`.
+- A lamp's name can't be blank or have a control character. One that a spreadsheet would run as a formula is printed after a `'`, and so is such a part of a name after a comma or a semicolon.
 - Lamps are reported in the order of their file. A day with two dusks or dawns lists both, with a space between them.
 - `--angle` is from 0 to 90. A negative angle is refused, since it's most likely an elevation given by mistake. Nothing is added for refraction or height.
 - An option that's given twice is refused.

@@ -31,6 +31,7 @@ it is. Output that can't be written exits with 3.
 
 ## The files
 Each is UTF-8 CSV, with a header that has all of the columns below. example/ has one of each.
+A cell with a `"` in it has to be in quotes, with that `"` doubled, so a ditto mark is `""""`.
 
 **`--lamps`: `lamp,latitude,longitude,watts,schedule`.** Each lamp has its own name. North and east
 are positive, in degrees. Watts may have three decimals. A lamp with an empty `schedule` isn't dimmed.
@@ -67,8 +68,8 @@ totals are the sums of the printed figures. `dawn` and `dusk` are local times. T
 The proofs are about runs that don't crash, and they rely on the claims of Stet's own libraries.
 
 **Reading the files.** These are proved:
-- Nothing of the report is printed until every file that was given has been read and accepted. A run
-  that fails doesn't exit with 0.
+- Nothing of the report is printed until every file that was given has been read and accepted. Once
+  its options are accepted, a run exits with 0 only if it wrote the report without an error.
 - No row is skipped unless it's blank. Each becomes its own lamp, window, clock change or outage,
   with what that row says, and there are no others.
 - An outage goes to the lamp that its row names and to no other. It covers all of the written time,
@@ -79,9 +80,11 @@ The proofs are about runs that don't crash, and they rely on the claims of Stet'
   accepted if, and only if, the clocks showed it exactly once.
 - No schedule has two levels for one time.
 
-These proofs leave one step to the csv library: matching a row's cells to the columns, trimming
-them, and reading their numbers. That's only tested. So are reading the options, the order of the
-lamps, the other refusals and their messages, and that a whole file with no mistake is accepted.
+These proofs leave out one step: matching a row's cells to the columns, trimming them, and reading
+their numbers. That's only tested. They also take rows as CSV defines them, where two stray quotes
+can join several lines into one row. Refusing such a row is only tested. So are reading the options,
+the order of the lamps, the other refusals and their messages, and that a whole file with no mistake
+is accepted.
 
 **Billing a lamp.** These are proved, for any lamp, zone, angle and period:
 - A second inside any of the lamp's outages costs nothing, and nor does one in daylight. Any other
@@ -95,10 +98,11 @@ lamps, the other refusals and their messages, and that a whole file with no mist
 - On no day does the lamp burn for longer than it had power.
 - Its total is exactly the sum of its days.
 
-That the formulas match the real sun is only tested. From 1950 to 2050, dusk and dawn agree with a
-second formula to a fiftieth of a degree. Within half a degree of a pole that can be missed, and
-they're tested to a twenty-fifth, at the equinoxes of 2026. Other years use the same formulas,
-unchecked.
+That the formulas match the real sun is only tested, and that includes how they use the place and
+the angle. From 1950 to 2050, dusk and dawn agree with a second formula to a fiftieth of a degree.
+Within half a degree of a pole that can be missed, and they're tested to a twenty-fifth, at the
+equinoxes of 2026. The sun's height changes so slowly there that a day can be hours out. Other years
+use the same formulas, unchecked.
 
 **The report.** These are proved:
 - It has each lamp that was read, once, billed by the zone, angle and period that were given.
@@ -106,8 +110,8 @@ unchecked.
   bill's total.
 - The last row is exactly the sum of the lamps' totals.
 
-These proofs stop at a row's cells. Writing those as CSV is only tested, and so are the header and
-the `dawn`, `dusk` and `note` columns.
+These proofs stop at a row's cells. Writing those as CSV and printing all of it are only tested, and
+so are the header and the `dawn`, `dusk` and `note` columns.
 
 **Checked at run time.** The absence of crashes isn't proved. Arithmetic is checked, so it can't
 silently overflow, and that the limit on watts keeps a total in range is only tested. The proof
