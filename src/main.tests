@@ -179,3 +179,22 @@ test "a needed column that's there twice, or a row of the wrong width, is refuse
     expect outcome.exit_code == 2 and outcome.stdout == ""
   })
 }
+
+// Bills one lamp in London, with these rows in the other files.
+fn bill_london(zone: Str, schedules: Str, from: Str, to: Str, outages: Str = "") -> CommandResult {
+  write_file("lamps.csv", "lamp,latitude,longitude,watts,schedule\nA,51.5074,-0.1278,70,night\n")
+  write_file("zone.csv", "from,offset\n{zone}\n")
+  write_file("schedules.csv", "schedule,from,to,percent\n{schedules}\n")
+  write_file("outages.csv", "lamp,start,end\n{outages}\n")
+  run_command("{files} --from {from} --to {to} --angle 6")
+}
+
+const night = "night,23:00,05:00,50"
+const changes_in_2026 = "2026-03-29T01:00Z,+01:00\n2026-10-25T01:00Z,+00:00"
+
+test "last year's zone file doesn't give a bill for this June" with scenarios {
+  with_tool(() => {
+    outcome = bill_london(",+00:00\n{changes_in_2026}", night, "2027-06-01", "2027-06-30")
+    expect outcome.exit_code == 2 and outcome.stdout == "" and outcome.stderr.contains("zone.csv")
+  })
+}
