@@ -1,6 +1,7 @@
 // Reads the clerk's CSV files. The first mistake stops the run, since skipping a row could change
 // the bill.
 import csv
+import time
 import unicode
 import ./bill { Lamp, Watts }
 import ./clocks { ClockTime, Clocks, Offset }
@@ -157,6 +158,21 @@ spec fn ZoneRow.is_in(self, offsets: Timeline<Offset>) -> Bool {
   } else {
     any change in offsets.changes { @stands_for(change) }
   }
+}
+
+spec fn ZoneRow.opens_by(self, day: Int) -> Bool {
+  @offset != "unknown" and time.parsed_date(@from) is some(date) and time.epoch_day(date) <= day
+}
+
+spec fn ZoneRow.closes_after(self, day: Int) -> Bool {
+  @offset == "unknown" and time.parsed_date(@from) is some(date) and day < time.epoch_day(date)
+}
+
+// Whether the zone file that was read vouches for a day, by its dates or by having no changes.
+pub spec fn zone_file_covers(day: Int) -> Bool {
+  (every decode_row<ZoneRow> returned row { row.from.is_empty() })
+    or ((any decode_row<ZoneRow> returned row { row.opens_by(day) })
+      and (any decode_row<ZoneRow> returned row { row.closes_after(day) }))
 }
 
 // The first row has the offset before any change, and each later row has a change.

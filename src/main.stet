@@ -78,6 +78,11 @@ fn run(options: Options) {
       }
   }
 
+  // No day is billed unless the zone file covers it.
+  claim before report.write(_, _, _, period, _) {
+    every day in period.first..=period.last { inputs.zone_file_covers(day) }
+  }
+
   claim if succeeds { report.write returned _ and report.write.calls.size == 1 }
   claim if succeeds { io.with_stdout returned _ }
 

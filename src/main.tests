@@ -198,3 +198,44 @@ test "last year's zone file doesn't give a bill for this June" with scenarios {
     expect outcome.exit_code == 2 and outcome.stdout == "" and outcome.stderr.contains("zone.csv")
   })
 }
+
+// London's clocks go forward and back at 01:00 UTC on these days.
+const summer_times: List<(Int, Text, Text)> = [
+  (2025, "03-30", "10-26"),
+  (2026, "03-29", "10-25"),
+  (2027, "03-28", "10-31"),
+]
+
+test "a zone file gives the right bill for the days that it says it covers, and no other"
+    with scenarios {
+  first_year = each(2025..=2027)
+  last_year = each(first_year..=2027)
+  (has_opening, has_closing) = (each(false, true), each(true, false))
+  var rows: List<Text> = [if has_opening { "{first_year}-01-01,Z" } else { ",Z" }]
+  for (year, forward, back) in summer_times {
+    if first_year <= year <= last_year {
+      rows.append(["{year}-{forward}T01:00Z,+01:00", "{year}-{back}T01:00Z,Z"])
+    }
+  }
+
+  if has_closing { rows.push("{last_year + 1}-01-01,unknown") }
+
+  // The clocks have one offset throughout each period, so the right bill needs no changes.
+  (from, to, offset) = each(
+    ("2025-06-15", "2025-06-15", "+01:00"),
+    ("2025-12-31", "2026-01-01", "Z"),
+    ("2026-01-01", "2026-01-01", "Z"),
+    ("2026-06-15", "2026-06-16", "+01:00"),
+    ("2026-12-31", "2026-12-31", "Z"),
+    ("2026-12-31", "2027-01-01", "Z"),
+    ("2027-06-15", "2027-06-15", "+01:00"),
+  )
+  with_tool(() => {
+    outcome = bill_london(rows.join("\n"), night, from, to)
+    if has_opening and has_closing and "{first_year}-01-01" <= from and to <= "{last_year}-12-31" {
+      expect outcome == CommandResult { stdout: bill_london(",{offset}", night, from, to).stdout }
+    } else {
+      expect outcome.exit_code == 2 and outcome.stdout == ""
+    }
+  })
+}
