@@ -36,10 +36,26 @@ A cell with a `"` in it has to be in quotes, with that `"` doubled, so a ditto m
 **`--lamps`: `lamp,latitude,longitude,watts,schedule`.** Each lamp has its own name. North and east
 are positive, in degrees. Watts may have three decimals. A lamp with an empty `schedule` isn't dimmed.
 
-**`--zone`: `from,offset`.** The first row has an empty `from`, and the UTC offset before any change,
-such as `-05:00`. Each later row is a clock change, in order: the moment that it happens, as
-`2026-03-08T07:00Z` or `2026-03-08T02:00-05:00`, and the new offset. The last offset holds for good,
-so **list every change up to the end of the period.**
+**`--zone`: `from,offset`.** It says which dates it's good for, and a period with any other day is
+refused. This one covers all of 2026:
+
+    from,offset
+    2026-01-01,+00:00
+    2026-03-29T01:00Z,+01:00
+    2026-10-25T01:00Z,+00:00
+    2027-01-01,unknown
+
+- The first row has the opening date, which is the first local date that the file covers, and the
+  UTC offset before any change, such as `-05:00`.
+- The last row has the closing date, which is the first local date that it doesn't cover, and the
+  word `unknown`. It has to be later than the opening date. Both are dates alone.
+- Each row between them, if there are any, is a clock change, in order: the moment that it happens,
+  as `2026-03-08T07:00Z` or `2026-03-08T02:00-05:00`, and the new offset. Its date, as written,
+  can't be before the opening date or after the closing date.
+
+**List every change between the two dates, since one that's missing can't be noticed.** If the
+clocks never change, the file may be just one row with an empty `from`, such as `,+05:30`, which
+covers every period.
 
 **`--schedules`: `schedule,from,to,percent`.** Each row is a window on the local clock, such as
 `23:00` to `05:00`, in which a lamp draws that whole percentage of its watts. At other times it draws
@@ -49,7 +65,8 @@ which mustn't overlap.
 **`--outages`: `lamp,start,end`.** Times are local, as in `2026-10-24 20:00`, with seconds if you have
 them, unless they end in `Z` or an offset. A local time that the clocks repeated or skipped is
 refused, so give it its offset, as in `2026-10-25 01:30+01:00`. An empty `end` means that the lamp is
-still out. Outages may overlap, and be in any order.
+still out. Outages may overlap, and be in any order. They may begin or end outside the zone file's
+dates, where a local time is read by its first or last offset.
 
 ## The report
 A day runs from local midnight to midnight, so it has the end of one night and the start of the next.
@@ -70,8 +87,10 @@ The proofs are about runs that don't crash, and they rely on the claims of Stet'
 **Reading the files.** These are proved:
 - Nothing of the report is printed until every file that was given has been read and accepted. Once
   its options are accepted, a run exits with 0 only if it wrote the report without an error.
-- No row is skipped unless it's blank. Each becomes its own lamp, window, clock change or outage,
-  with what that row says, and there are no others.
+- No row is skipped unless it's blank. Each becomes its own lamp, window, outage, clock change, or
+  opening or closing of the zone, with what that row says, and there are no others.
+- No day is billed unless it's on or after the zone file's opening date and before its closing date,
+  or the file is one row with an empty `from`.
 - An outage goes to the lamp that its row names and to no other. It covers all of the written time,
   widened to whole seconds, and no more. One that ends in an earlier second than it starts is
   refused, and times that each mean one moment are accepted if the end is in a later second or is
@@ -83,8 +102,8 @@ The proofs are about runs that don't crash, and they rely on the claims of Stet'
 These proofs leave out one step: matching a row's cells to the columns, trimming them, and reading
 their numbers. That's only tested. They also take rows as CSV defines them, where two stray quotes
 can join several lines into one row. Refusing such a row is only tested. So are reading the options,
-the order of the lamps, the other refusals and their messages, and that a whole file with no mistake
-is accepted.
+the order of the lamps, the other refusals and their messages, and that a run with no mistake is
+accepted.
 
 **Billing a lamp.** These are proved, for any lamp, zone, angle and period:
 - A second inside any of the lamp's outages costs nothing, and nor does one in daylight. Any other

@@ -3,7 +3,7 @@
 import csv
 import time
 import unicode
-import ./bill { Lamp, Watts }
+import ./bill { Lamp, Period, Watts }
 import ./clocks { ClockTime, Clocks, Offset }
 import ./dimming { Percent, Schedule, Window }
 import ./outages { Outage, is_unpowered }
@@ -21,8 +21,10 @@ pub Mistake is Shown {
   fn text(self) -> Text { @message }
 }
 
-// What's wrong with the row that's being read. `each_row` adds its line, as the csv module does.
+// What's wrong with the row that's being read. Its line is added later, as the csv module does.
 data BadRow { message: Text }
+
+fn BadRow.on_line(self, line: Int) -> Mistake { Mistake { message: "{@message}, on line {line}" } }
 
 // The cells of each row below a file's header.
 spec fn rows_in(text: [u8]) -> List<List<List<u8>>> {
@@ -108,8 +110,9 @@ fn decode_row<T: csv.Csv + Owned>(row: List<Text>, columns: [Int], line: Int) ->
   reader.decode<T>() catch wrong { fail csv.RecordError { ..wrong, line } }
 }
 
-// Columns are found by name, in any order or case, and other columns are ignored.
-fn each_row<T: csv.Csv + Owned>(text: Str, handle: fn(T) fails BadRow) {
+// Passes on each row and its line. Columns are found by name, in any order or case, and other
+// columns are ignored.
+fn each_row<T: csv.Csv + Owned>(text: Str, handle: fn(T, Int) fails BadRow) {
   claim if succeeds { has_decoded<T>(rows_in(text)) }
   claim before decode_row<T>(row, _, _) {
     any cells in rows_in(text) { csv.has_same_cells([row], [cells]) }
@@ -135,14 +138,22 @@ fn each_row<T: csv.Csv + Owned>(text: Str, handle: fn(T) fails BadRow) {
 
     check_is_one_row(reader.row, reader.line)
     row = decode_row<T>(reader.row, columns, reader.line)
-    handle(row) catch bad {
-      fail Mistake { message: "{bad.message}, on line {reader.line}" }
-    }
+    handle(row, reader.line) catch bad { fail bad.on_line(reader.line) }
   }
 }
 
 fn misread(column: Str, cell: Str, expected: Str) -> BadRow {
   BadRow { message: "{column}: must be {expected}, but is \"{cell}\"" }
+}
+
+// The first local date that a zone file covers, and the first after it that it doesn't.
+pub data Dates { opening: time.Date, closing: time.Date }
+
+// What a zone file says. It has no dates if the clocks never change.
+pub data Zone { clocks: Clocks, dates: Dates? }
+
+pub fn Dates.cover(self, period: Period) -> Bool {
+  @opening.day_number() <= period.first and period.last < @closing.day_number()
 }
 
 data ZoneRow { from: Text, offset: Text }
@@ -152,12 +163,24 @@ spec fn ZoneRow.stands_for(self, change: Change<Offset>) -> Bool {
   written_offset(@offset) == change.value and is_exactly(@from, change.at)
 }
 
-spec fn ZoneRow.is_in(self, offsets: Timeline<Offset>) -> Bool {
-  if @from.is_empty() {
-    written_offset(@offset) == offsets.first
-  } else {
-    any change in offsets.changes { @stands_for(change) }
-  }
+spec fn ZoneRow.is_opening_of(self, zone: Zone) -> Bool {
+  written_offset(@offset) == zone.clocks.offsets.first
+    and if zone.dates is some(dates) {
+      time.parsed_date(@from) == dates.opening
+    } else {
+      @from.is_empty()
+    }
+}
+
+spec fn ZoneRow.is_closing_of(self, zone: Zone) -> Bool {
+  @offset == "unknown" and zone.dates is some(dates) and time.parsed_date(@from) == dates.closing
+}
+
+spec fn ZoneRow.is_in(self, zone: Zone) -> Bool {
+  @is_opening_of(zone)
+    or @is_closing_of(zone)
+    or (zone.dates is not none
+      and any change in zone.clocks.offsets.changes { @stands_for(change) })
 }
 
 spec fn ZoneRow.opens_by(self, day: Int) -> Bool {
@@ -175,61 +198,138 @@ pub spec fn zone_file_covers(day: Int) -> Bool {
       and (any decode_row<ZoneRow> returned row { row.closes_after(day) }))
 }
 
-// The first row has the offset before any change, and each later row has a change.
-pub fn read_zone(text: Str) -> Clocks {
+// The first row has the opening date and the offset before any change, the last has the closing
+// date, and each row between them has a change. A lone row with no date holds for good.
+pub fn read_zone(text: Str) -> Zone {
   claim if succeeds { has_decoded<ZoneRow>(rows_in(text)) }
   claim if succeeds {
-    every decode_row<ZoneRow> returned row { row.is_in(result.offsets) }
+    every decode_row<ZoneRow> returned row { row.is_in(result) }
   }
 
-  // Neither the first offset nor a change is made up.
+  // Neither the first offset, a date nor a change is made up.
   claim if succeeds {
-    any decode_row<ZoneRow> returned row { row.from.is_empty() }
+    any decode_row<ZoneRow> returned row { row.is_opening_of(result) }
+  }
+
+  claim if succeeds and result.dates is not none {
+    any decode_row<ZoneRow> returned row { row.is_closing_of(result) }
   }
 
   claim if succeeds {
-    every change in result.offsets.changes {
+    every change in result.clocks.offsets.changes {
       any decode_row<ZoneRow> returned row { row.stands_for(change) }
     }
   }
 
-  offsets = read_offsets(text) else fail Mistake { message: "there's no row with an offset" }
-  Clocks { offsets }
+  // A change can't be checked until the closing date is known, so all the rows are read first.
+  zone_of(read_zone_rows(text))
 }
 
-// Returns none if there are no rows.
-fn read_offsets(text: Str) -> Timeline<Offset>? {
+// Returns each row with its line.
+fn read_zone_rows(text: Str) -> List<(ZoneRow, Int)> {
   claim if succeeds {
-    every decode_row<ZoneRow> returned row { result is some(offsets) and row.is_in(offsets) }
+    every decode_row<ZoneRow> returned row {
+      any kept in result { kept.0 == row }
+    }
   }
 
-  var offsets: Timeline<Offset>? = none
-  each_row<ZoneRow>(text, row => {
-    offset = parse_offset(row.offset) else fail misread("offset", row.offset, "like +01:00")
-    if edit offsets is some(earlier) {
-      add_change(edit earlier, row.from, offset)
-    } else {
-      if not row.from.is_empty() { fail misread("from", row.from, "empty in the first row") }
-      offsets = Timeline.constant(offset)
+  claim if succeeds {
+    every kept in result {
+      any decode_row<ZoneRow> returned row { kept.0 == row }
     }
-  })
+  }
 
-  offsets
+  var rows = List<(ZoneRow, Int)>()
+  each_row<ZoneRow>(text, (row, line) => rows.push((row, line)))
+  rows
 }
 
-fn add_change(edit offsets: Timeline<Offset>, from: Str, offset: Offset) {
+fn zone_of(rows: [(ZoneRow, Int)]) -> Zone {
+  claim if succeeds { rows.size > 0 and rows[0].0.is_opening_of(result) }
+  claim if succeeds {
+    changes = result.clocks.offsets.changes
+    if result.dates is none {
+      rows.size == 1 and changes.is_empty()
+    } else {
+      rows.size == changes.size + 2
+        and rows[rows.size - 1].0.is_closing_of(result)
+        and every at, change in changes { rows[at + 1].0.stands_for(change) }
+    }
+  }
+
+  (first, first_line) = rows.first() else fail Mistake { message: "there's no row with an offset" }
+  dates = if rows.size == 1 and first.from.is_empty() { none } else { some(read_dates(rows)) }
+  first_offset = read_offset(first) catch bad { fail bad.on_line(first_line) }
+  var offsets = Timeline.constant(first_offset)
+  if dates is some(limits) {
+    for at in 1..rows.size - 1 {
+      (row, line) = rows[at]
+      add_change(edit offsets, row, limits) catch bad { fail bad.on_line(line) }
+    }
+  }
+
+  Zone { clocks: Clocks { offsets }, dates }
+}
+
+fn ZoneRow.is_closing(self) -> Bool { @offset == "unknown" }
+
+fn read_dates(rows: [(ZoneRow, Int)]) -> Dates {
+  require not rows.is_empty()
+
+  if rows.find_where(((row, _)) => row.is_closing()) is some(at)
+      and rows.get(at + 1) is some((_, line)) {
+    fail BadRow { message: "no row may come after the closing row" }.on_line(line)
+  }
+
+  (first, first_line) = rows[0]
+  (last, last_line) = rows[rows.size - 1]
+  opening = if first.is_closing() { none } else { time.Date.parse(first.from) }
+  closing = if last.is_closing() { time.Date.parse(last.from) } else { none }
+  no_opening = "the first row, on line {first_line}, has no opening date: {how_to_open}"
+  no_closing = "the last row, on line {last_line}, has no closing date: {how_to_close}"
+  dates = match (opening, closing) {
+    (none, none) => fail Mistake { message: "{no_opening}; {no_closing}" }
+    (none, _) => fail Mistake { message: no_opening }
+    (_, none) => fail Mistake { message: no_closing }
+    (some(from), some(until)) => Dates { opening: from, closing: until }
+  }
+
+  if dates.closing <= dates.opening {
+    fail misread("from", last.from, "later than the opening date, {dates.opening}")
+      .on_line(last_line)
+  }
+
+  dates
+}
+
+const how_to_open = `add the first date that the file covers, as in "2026-01-01,+00:00"`
+
+const how_to_close =
+  `add a row with the first date that it doesn't cover, as in "2027-01-01,unknown"`
+
+fn read_offset(row: ZoneRow) -> Offset {
+  parse_offset(row.offset) else fail misread("offset", row.offset, "like +01:00")
+}
+
+fn add_change(edit offsets: Timeline<Offset>, row: ZoneRow, dates: Dates) {
   claim if succeeds {
     offsets.changes.last() is some(added)
-      and is_exactly(from, added.at)
-      and added.value == offset
+      and row.stands_for(added)
       and offsets.changes == old offsets.changes + [added]
       and offsets.first == old offsets.first
   }
 
-  second = whole_second(from)
-    else fail misread("from", from, "a whole second with its offset, like 2026-03-29T01:00Z")
+  offset = read_offset(row)
+  second = whole_second(row.from)
+    else fail misread("from", row.from, "a whole second with its offset, like 2026-03-29T01:00Z")
   if offsets.changes.last() is some(latest) and second <= latest.at {
-    fail misread("from", from, "later than the row above")
+    fail misread("from", row.from, "later than the row above")
+  }
+
+  // This is the date as it's written, whatever the offset is, and even at 24:00.
+  date = time.Date.parse(row.from.first_bytes(10)) else panic("a time begins with its date")
+  if date < dates.opening or date > dates.closing {
+    fail misread("from", row.from, "dated from {dates.opening} to {dates.closing}")
   }
 
   offsets.set_from(second, offset)
@@ -267,7 +367,7 @@ pub fn read_schedules(text: Str) -> Map<Text, Schedule> {
   }
 
   var schedules = Map<Text, Schedule>()
-  each_row<WindowRow>(text, row => {
+  each_row<WindowRow>(text, (row, _) => {
     if row.schedule.is_empty() { fail BadRow { message: "the schedule has no name" } }
     if not schedules.get_or_insert(row.schedule, Schedule.undimmed()).add(read_window(row)) {
       fail BadRow { message: "the schedule \"{row.schedule}\" has windows that overlap" }
@@ -321,7 +421,7 @@ pub fn read_lamps(text: Str, schedules: Map<Text, Schedule>) -> Map<Text, Lamp> 
   }
 
   var lamps = Map<Text, Lamp>()
-  each_row<LampRow>(text, row => {
+  each_row<LampRow>(text, (row, _) => {
     if row.lamp.is_blank() { fail BadRow { message: "the lamp has no name" } }
     if row.lamp.chars.any(char => char.is_unsafe_to_print()) {
       fail BadRow { message: "the lamp's name has a control character" }
@@ -382,7 +482,7 @@ pub fn read_outages(text: Str, clocks: Clocks, edit lamps: Map<Text, Lamp>) {
 
   claim lamps.keys() == (old lamps).keys()
 
-  each_row<OutageRow>(text, row => {
+  each_row<OutageRow>(text, (row, _) => {
     edit lamp = lamps.get(row.lamp)
       else fail BadRow { message: "--lamps has no lamp \"{row.lamp}\"" }
     lamp.outages.push(read_outage(row, clocks))

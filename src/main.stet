@@ -13,7 +13,7 @@ import ./sun { Depression }
 // Prints each streetlamp's estimated burn hours and kWh for each local day, as CSV.
 data Options {
   lamps: cli.File,       // CSV of lamp,latitude,longitude,watts,schedule
-  zone: cli.File,        // CSV of from,offset: the UTC offset and its changes
+  zone: cli.File,        // CSV of from,offset: its dates, the UTC offset and its changes
   schedules: cli.File?,  // CSV of schedule,from,to,percent
   outages: cli.File?,    // CSV of lamp,start,end
   from: time.Date,       // the first day, as YYYY-MM-DD
@@ -62,12 +62,12 @@ fn run(options: Options) {
   }
 
   claim before inputs.read_outages(_, clocks, lamps) {
-    (last inputs.read_zone returned zone and zone == clocks)
+    (last inputs.read_zone returned zone and zone.clocks == clocks)
       and (last inputs.read_lamps returned found and identical(found, lamps))
   }
 
   claim before report.write(lamps, clocks, angle, period, _) {
-    (last inputs.read_zone returned zone and zone == clocks)
+    (last inputs.read_zone returned zone and zone.clocks == clocks)
       and identical(angle, options.angle)
       and period.first == options.from.day_number()
       and period.last == options.to.day_number()
@@ -86,7 +86,7 @@ fn run(options: Options) {
   claim if succeeds { report.write returned _ and report.write.calls.size == 1 }
   claim if succeeds { io.with_stdout returned _ }
 
-  clocks = load(options.zone, inputs.read_zone)
+  zone = load(options.zone, inputs.read_zone)
   schedules = if options.schedules is some(file) {
     load(file, inputs.read_schedules)
   } else {
@@ -95,7 +95,7 @@ fn run(options: Options) {
 
   var by_name = load(options.lamps, text => inputs.read_lamps(text, schedules))
   if options.outages is some(file) {
-    load(file, text => inputs.read_outages(text, clocks, edit by_name))
+    load(file, text => inputs.read_outages(text, zone.clocks, edit by_name))
   }
 
   lamps = by_name.values()
@@ -104,7 +104,12 @@ fn run(options: Options) {
     fail Failure.bad_input("{options.lamps.text()}: the watts add up to more than can be counted")
   }
 
-  io.with_stdout(add => report.write(lamps, clocks, options.angle, period, add)) catch e {
+  if zone.dates is some(dates) and not dates.cover(period) {
+    covered = "from {dates.opening} until just before {dates.closing}"
+    fail Failure.bad_input("{options.zone.text()}: the file only covers the days {covered}")
+  }
+
+  io.with_stdout(add => report.write(lamps, zone.clocks, options.angle, period, add)) catch e {
     fail Failure.write_failed("the output is incomplete: {e.text()}")
   }
 }

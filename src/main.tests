@@ -51,6 +51,7 @@ test "schedules and outages may be left out, in the first and last years" with s
   date = each("0000-01-01", "9999-12-31")
   with_tool(() => {
     write_file("pole.csv", "lamp,latitude,longitude,watts,schedule\npole,90,180,100,\n")
+    write_file("zone.csv", "from,offset\n,+00:00\n")
     expect run_command(
       "--lamps pole.csv --zone zone.csv --from {date} --to {date} --angle 0"
     ).stdout.contains("pole,{date},,,24.0000,2.400000,dark all day\n")
@@ -237,5 +238,58 @@ test "a zone file gives the right bill for the days that it says it covers, and 
     } else {
       expect outcome.exit_code == 2 and outcome.stdout == ""
     }
+  })
+}
+
+const zone_for_2026 = "2026-01-01,+00:00\n{changes_in_2026}\n2027-01-01,unknown"
+
+test "a period that the zone file doesn't cover is refused with both of its dates" with scenarios {
+  (from, to) = each(
+    ("2026-12-31", "2027-01-01"),
+    ("2025-12-31", "2026-01-01"),
+    ("2025-12-31", "2027-01-01"),
+    ("2027-06-01", "2027-06-30"),
+  )
+  with_tool(() => {
+    expect bill_london(zone_for_2026, night, from, to) == refusal(
+      "zone.csv: the file only covers the days from 2026-01-01 until just before 2027-01-01"
+    )
+  })
+}
+
+test "a change with a mistyped year is refused" with scenarios {
+  with_tool(() => {
+    zone = zone_for_2026.replace("2026-10", "2062-10")
+    expect bill_london(zone, night, "2026-12-01", "2026-12-01") == refusal(
+      `zone.csv: from: must be dated from 2026-01-01 to 2027-01-01, but is "2062-10-25T01:00Z", on line 4`
+    )
+  })
+}
+
+// The report for lamp A on one day.
+fn one_day(date_and_sky: Str, figures: Str, note: Str = "") -> CommandResult {
+  rows = "A,{date_and_sky},{figures},{note}\nA,total,,,{figures},\n,total,,,{figures},all lamps\n"
+  CommandResult { stdout: "lamp,date,dawn,dusk,burn_hours,kwh,note\n{rows}" }
+}
+
+test "a zone file may cover one day, with outages that run outside it" with scenarios {
+  zone = "2026-10-25,+01:00\n2026-10-25T01:00Z,+00:00\n2026-10-26,unknown"
+  outages = "A,2026-10-20 08:00,2026-10-25 00:30\nA,2026-10-25 22:00,2026-11-02 09:00"
+  with_tool(() => {
+    expect bill_london(zone, night, "2026-10-25", "2026-10-25", outages)
+      == one_day("2026-10-25,06:07:07,17:21:09", "11.2661,0.596127", "25-hour day")
+  })
+}
+
+test "a zone file may have no changes between its dates" with scenarios {
+  zone = "2027-06-01,+01:00\n2027-07-01,unknown"
+  with_tool(() => {
+    expect bill_london(
+      zone,
+      night,
+      "2027-06-15",
+      "2027-06-15",
+      "A,2027-06-15 22:30,2027-06-16 12:00",
+    ) == one_day("2027-06-15,03:55:18,22:06:59", "4.3052,0.164111")
   })
 }

@@ -14,7 +14,8 @@ awk 'BEGIN {
   }
 }' > outages.csv
 printf 'schedule,from,to,percent\nnight,23:00,05:00,50\n' > schedules.csv
-printf 'from,offset\n,Z\n2026-03-29T01:00Z,+01:00\n2026-10-25T01:00Z,Z\n' > zone.csv
+printf 'from,offset\n2026-01-01,Z\n2026-03-29T01:00Z,+01:00\n2026-10-25T01:00Z,Z\n2027-01-01,unknown\n' \
+  > zone.csv
 
 "$PROGRAM" --lamps lamps.csv --zone zone.csv --schedules schedules.csv --outages outages.csv \
   --from 2026-01-01 --to 2026-12-31 --angle 6 > report.csv

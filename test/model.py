@@ -72,12 +72,12 @@ def write_csv(name, header, rows):
 
 
 def write_zone(zone, start, end):
-    rows = [["", stamp(start, zone)[19:]]]
+    rows = [[stamp(start, zone)[:10], stamp(start, zone)[19:]]]
     for second in range(start, end, 60):
         offset = stamp(second, zone)[19:]
         if offset != rows[-1][1]:
             rows.append([stamp(second, timezone.utc), offset])
-    write_csv("zone.csv", "from,offset", rows)
+    write_csv("zone.csv", "from,offset", rows + [[stamp(end, zone)[:10], "unknown"]])
 
 
 def random_outages(rng, start, end):

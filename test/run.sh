@@ -19,7 +19,7 @@ expect_text() {
 }
 
 printf 'lamp,latitude,longitude,watts,schedule\npole,90,0,100,\n' > lamps.csv
-printf 'from,offset\n,+00:00\n2026-10-25T01:00Z,-01:00\n' > zone.csv
+printf 'from,offset\n2026-01-01,+00:00\n2026-10-25T01:00Z,-01:00\n2027-01-01,unknown\n' > zone.csv
 set -- --zone zone.csv --from 2026-10-25 --to 2026-10-25 --angle 6
 
 expect_exit 0 "$PROGRAM" --lamps lamps.csv "$@"
