@@ -293,3 +293,15 @@ test "a zone file may have no changes between its dates" with scenarios {
     ) == one_day("2027-06-15,03:55:18,22:06:59", "4.3052,0.164111")
   })
 }
+
+test "a window under a mistyped name isn't billed at full power" with scenarios {
+  with_tool(() => {
+    typed = "night,22:00,00:00,50\nnight,00:00,05:00,0"
+    expect bill_london(",+00:00", typed, "2026-12-01", "2026-12-01")
+      == one_day("2026-12-01,07:04:42,16:34:02", "9.5111,0.595777")
+
+    mistyped = "night,22:00,00:00,50\nNight,00:00,05:00,0"
+    expect bill_london(zone_for_2026, mistyped, "2026-12-01", "2026-12-01")
+      == refusal(`schedules.csv: no lamp uses the schedule "Night"`)
+  })
+}
