@@ -447,6 +447,13 @@ fn find_schedule(schedules: Map<Text, Schedule>, name: Str) -> Schedule {
   schedules.get(name) else fail BadRow { message: "--schedules has no schedule \"{name}\"" }
 }
 
+// Whether each window that was read is under a schedule that some lamp's row names.
+pub spec fn uses_every_window() -> Bool {
+  every decode_row<WindowRow> returned window {
+    any decode_row<LampRow> returned lamp { lamp.schedule == window.schedule }
+  }
+}
+
 data OutageRow { lamp: Text, start: Text, end: Text }
 OutageRow is csv.Csv
 

@@ -83,6 +83,9 @@ fn run(options: Options) {
     every day in period.first..=period.last { inputs.zone_file_covers(day) }
   }
 
+  // No dimming window is lost under a name that no lamp has.
+  claim before io.with_stdout(_) { inputs.uses_every_window() }
+
   claim if succeeds { report.write returned _ and report.write.calls.size == 1 }
   claim if succeeds { io.with_stdout returned _ }
 

@@ -305,3 +305,38 @@ test "a window under a mistyped name isn't billed at full power" with scenarios 
       == refusal(`schedules.csv: no lamp uses the schedule "Night"`)
   })
 }
+
+const schedule_names: List<Text> = ["night", "Night", "eco", ""]
+
+// Schedules with as many windows have the same ones, so only their names tell them apart.
+test "a report is printed just when the lamps and the windows name the same schedules"
+    with scenarios {
+  var wanted = List<Text>(), listed = List<Text>()
+  var lamps = "lamp,latitude,longitude,watts,schedule\n", windows = "schedule,from,to,percent\n"
+  for index in 0..each(0..=2) {
+    name = schedule_names[each(0..4)]
+    lamps.add("L{index},0,0,70,{name}\n")
+    wanted.push(name)
+  }
+
+  for _ in 0..each(0..=3) {
+    name = schedule_names[each(0..3)]
+    hour = listed.count(other => other == name)
+    windows.add("{name},0{hour}:00,0{hour}:30,50\n")
+    listed.push(name)
+  }
+
+  with_tool(() => {
+    write_file("lamps.csv", lamps)
+    write_file("schedules.csv", windows)
+    outcome = run_command("--lamps lamps.csv --zone zone.csv --schedules schedules.csv {october}")
+    if wanted.find_where(name => name != "" and not listed.has(name)) is some(at) {
+      expect outcome
+        == refusal("lamps.csv: --schedules has no schedule \"{wanted[at]}\", on line {at + 2}")
+    } else if listed.first_where(name => not wanted.has(name)) is some(unused) {
+      expect outcome == refusal("schedules.csv: no lamp uses the schedule \"{unused}\"")
+    } else {
+      expect outcome.exit_code == 0 and outcome.stdout.ends_with(",all lamps\n")
+    }
+  })
+}
