@@ -4,7 +4,6 @@
 - **Is a dimming level a share of power or of light?** It's taken as a share of the lamp's watts, so 50% costs half.
 - **Does dimming reduce burn hours?** It doesn't. An hour at 50% is one burn hour. A lamp at 0% is off, and isn't burning.
 - **Is "the period's total" the sum of the printed days, or the exact total rounded once?** It's the sum of the printed days, so that a day's figures are the same on every bill that includes it.
-- **Should a schedule that no lamp uses be refused?** It isn't, so that one file can serve several towns. But a window that's typed under `Night` in place of `night` is then lost with no warning, and its hours are billed at full power.
 - **Should a file have to end with a line break?** It needn't, as CSV allows. So a file that was cut off after a last comma is read as a lamp with no schedule, or an outage with no end.
 - **Should a lamp within half a degree of a pole be refused?** It isn't, though a day near an equinox can be hours out there (3.9 at 89.9 degrees north on 2027-03-18, for an angle of 0.833).
 
@@ -18,12 +17,14 @@
 7. A mistake in a file stops the run before any figure is printed. Nothing is guessed or skipped.
 8. No day is billed unless the zone file covers it.
 9. A zone file's dates only decide whether a run is accepted. The same lamps and clock changes give the same figures.
+10. A report is printed only if every dimming window belongs to a schedule that some lamp uses.
 
 ## Other rules
 - Time is counted in whole seconds. An outage with a fraction of a second is widened to whole seconds, and leap seconds are ignored.
 - The word `unknown` has to be in lower case. A clock change at 24:00 counts as dated on the day that's written, and not the next.
 - An outage's time needs a time of day. A date alone is refused, since it could mean either end of that day.
 - An outage for a lamp that isn't listed is refused, even if it's outside the period. So is one that ends before it starts, and a lamp whose schedule isn't listed.
+- Of several schedules that no lamp uses, the first in the file is named. That, and a period that the zone file doesn't cover, are only reported once the files have no other mistake, such as a lamp whose schedule isn't listed.
 - Columns may be in any order or case. Other columns, blank rows and spaces of any kind around a cell are ignored. A quoted cell has to have its spaces inside the quotes. The names of lamps and schedules have to match exactly.
 - A quoted cell may run over several lines. But a row is refused if two of its lines each have enough commas to be a whole row, since that's what stray quotes and ditto marks make.
 - A lamp's name can't be blank or have a control character. One that a spreadsheet would run as a formula is printed after a `'`, and so is such a part of a name after a comma or a semicolon.

@@ -60,7 +60,7 @@ covers every period.
 **`--schedules`: `schedule,from,to,percent`.** Each row is a window on the local clock, such as
 `23:00` to `05:00`, in which a lamp draws that whole percentage of its watts. At other times it draws
 all of them, and at 0 it's off. A whole day is `00:00` to `24:00`. A schedule may have many windows,
-which mustn't overlap.
+which mustn't overlap. A schedule that no lamp uses is refused, since its name may be mistyped.
 
 **`--outages`: `lamp,start,end`.** Times are local, as in `2026-10-24 20:00`, with seconds if you have
 them, unless they end in `Z` or an offset. A local time that the clocks repeated or skipped is
@@ -98,6 +98,7 @@ The proofs are about runs that don't crash, and they rely on the claims of Stet'
 - A time with an offset is the second at which clocks with that offset showed it. A local time is
   accepted if, and only if, the clocks showed it exactly once.
 - No schedule has two levels for one time.
+- A report is printed only if every dimming window is under a schedule that some lamp's row names.
 
 These proofs leave out one step: matching a row's cells to the columns, trimming them, and reading
 their numbers. That's only tested. They also take rows as CSV defines them, where two stray quotes

@@ -16,6 +16,7 @@ pub data Lamp {
   place: sun.Place,
   watts: Watts,
   schedule: Schedule,
+  schedule_name: Text = "",  // This is empty if the lamp isn't dimmed.
   outages: List<Outage> = [],
 }
 

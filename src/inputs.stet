@@ -396,6 +396,7 @@ spec fn LampRow.stands_for(self, lamp: Lamp, schedules: Map<Text, Schedule>) -> 
   lamp.name == @lamp
     and identical(lamp.place, Place { latitude: @latitude, longitude: @longitude })
     and lamp.watts == @watts
+    and lamp.schedule_name == @schedule
     and (if @schedule.is_empty() {
       lamp.schedule.windows.is_empty()
     } else {
@@ -415,8 +416,10 @@ pub fn read_lamps(text: Str, schedules: Map<Text, Schedule>) -> Map<Text, Lamp> 
   }
 
   claim if succeeds {
-    every name, _ in result {
-      any decode_row<LampRow> returned row { row.lamp == name }
+    every name, lamp in result {
+      any decode_row<LampRow> returned row {
+        row.lamp == name and row.schedule == lamp.schedule_name
+      }
     }
   }
 
@@ -436,6 +439,7 @@ pub fn read_lamps(text: Str, schedules: Map<Text, Schedule>) -> Map<Text, Lamp> 
       place: Place { latitude: row.latitude, longitude: row.longitude },
       watts: row.watts,
       schedule: find_schedule(schedules, row.schedule),
+      schedule_name: row.schedule,
     }
   })
 
@@ -445,6 +449,16 @@ pub fn read_lamps(text: Str, schedules: Map<Text, Schedule>) -> Map<Text, Lamp> 
 fn find_schedule(schedules: Map<Text, Schedule>, name: Str) -> Schedule {
   if name.is_empty() { return Schedule.undimmed() }
   schedules.get(name) else fail BadRow { message: "--schedules has no schedule \"{name}\"" }
+}
+
+// Returns the name of the first schedule that no lamp uses, which is most likely mistyped.
+pub fn first_unused(schedules: Map<Text, Schedule>, lamps: [Lamp]) -> Text? {
+  claim (result is none) == every name, _ in schedules {
+    any lamp in lamps { lamp.schedule_name == name }
+  }
+
+  used = Set.of(lamps.map(lamp => lamp.schedule_name))
+  schedules.keys().first_where(name => not used.has(name))
 }
 
 // Whether each window that was read is under a schedule that some lamp's row names.

@@ -112,6 +112,10 @@ fn run(options: Options) {
     fail Failure.bad_input("{options.zone.text()}: the file only covers the days {covered}")
   }
 
+  if options.schedules is some(file) and inputs.first_unused(schedules, lamps) is some(name) {
+    fail Failure.bad_input("{file.text()}: no lamp uses the schedule \"{name}\"")
+  }
+
   io.with_stdout(add => report.write(lamps, zone.clocks, options.angle, period, add)) catch e {
     fail Failure.write_failed("the output is incomplete: {e.text()}")
   }
