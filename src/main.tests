@@ -93,12 +93,7 @@ table ExampleFile | path: Str       | contents: Str {
   outages         | "outages.csv"   | outages_csv
 }
 
-// Changes one byte of a file, or cuts the file there.
-test "a damaged file gives a whole report or none" (file: ExampleFile, position: u16, new_byte: u8?)
-    with scenarios {
-  var contents = copy file.contents.bytes
-  index = Int(position) % contents.size
-  if new_byte is some(byte) { contents[index] = byte } else { contents.truncate(index) }
+fn expect_whole_report_or_none(file: ExampleFile, contents: [u8]) {
   with_tool(() => {
     write_file(file.path, contents)
     outcome = run_command("{files} {october}")
@@ -108,6 +103,21 @@ test "a damaged file gives a whole report or none" (file: ExampleFile, position:
       expect outcome.exit_code == 2 and outcome.stdout == ""
     }
   })
+}
+
+// Changes one byte of a file, or cuts the file there.
+test "a damaged file gives a whole report or none" (file: ExampleFile, position: u16, new_byte: u8?)
+    with scenarios {
+  var contents = copy file.contents.bytes
+  index = Int(position) % contents.size
+  if new_byte is some(byte) { contents[index] = byte } else { contents.truncate(index) }
+  expect_whole_report_or_none(file, contents)
+}
+
+// Few of those random files are accepted, so this makes sure that some are.
+test "a file that's cut short anywhere gives a whole report or none" with scenarios {
+  file = each(ExampleFile.all)
+  expect_whole_report_or_none(file, file.contents.bytes[..each(0..file.contents.size)])
 }
 
 test "a reader that goes away ends the tool with 141" with scenarios {
