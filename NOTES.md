@@ -1,11 +1,7 @@
 # Notes
 
 ## Open questions about the spec
-- **Is a dimming level a share of power or of light?** It's taken as a share of the lamp's watts, so 50% costs half.
-- **Does dimming reduce burn hours?** It doesn't. An hour at 50% is one burn hour. A lamp at 0% is off, and isn't burning.
-- **Is "the period's total" the sum of the printed days, or the exact total rounded once?** It's the sum of the printed days, so that a day's figures are the same on every bill that includes it.
-- **Should a file have to end with a line break?** It needn't, as CSV allows. So a file that was cut off after a last comma is read as a lamp with no schedule, or an outage with no end.
-- **Should a lamp within half a degree of a pole be refused?** It isn't, though a day near an equinox can be hours out there (3.9 at 89.9 degrees north on 2027-03-18, for an angle of 0.833).
+There are none.
 
 ## Rules that must always hold
 1. We never pay for a moment when a lamp had no power.
@@ -29,6 +25,7 @@
 - A quoted cell may run over several lines. But a row is refused if two of its lines each have enough commas to be a whole row, since that's what stray quotes and ditto marks make.
 - A lamp's name can't be blank or have a control character. One that a spreadsheet would run as a formula is printed after a `'`, and so is such a part of a name after a comma or a semicolon.
 - Lamps are reported in the order of their file. A day with two dusks or dawns lists both, with a space between them.
+- A lamp may be anywhere, even at a pole.
 - `--angle` is from 0 to 90. A negative angle is refused, since it's most likely an elevation given by mistake. Nothing is added for refraction or height.
 - An option that's given twice is refused.
 - A run is refused if its lamps, burning without a break for the period and two days more, would pass some 9 trillion kWh, which is the most that a total can hold.

@@ -32,6 +32,8 @@ it is. Output that can't be written exits with 3.
 ## The files
 Each is UTF-8 CSV, with a header that has all of the columns below. example/ has one of each.
 A cell with a `"` in it has to be in quotes, with that `"` doubled, so a ditto mark is `""""`.
+A file needn't end with a line break, so **one that was cut short can't always be noticed.** It may
+have lost whole rows, or end in what reads as a lamp with no schedule or an outage with no end.
 
 **`--lamps`: `lamp,latitude,longitude,watts,schedule`.** Each lamp has its own name. North and east
 are positive, in degrees. Watts may have three decimals. A lamp with an empty `schedule` isn't dimmed.
