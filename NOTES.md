@@ -13,13 +13,18 @@ There are none.
 7. A mistake in a file stops the run before any figure is printed. Nothing is guessed or skipped.
 8. No day is billed unless the zone file covers it.
 9. A zone file's dates only decide whether a run is accepted. The same lamps and clock changes give the same figures.
-10. A report is printed only if every dimming window belongs to a schedule that some lamp uses.
+10. A report is printed only if every dimming window belongs to a schedule that some lamp uses. One that a refit names counts as used, whatever its date.
+11. Each moment is charged once, at the watts and schedule that the lamp had at that moment, and never while there's no lamp.
+12. A refit changes no figure for a day that ended before it, or for another lamp.
+13. A refit that repeats what the lamp already has changes no figure.
 
 ## Other rules
 - Time is counted in whole seconds. An outage with a fraction of a second is widened to whole seconds, and leap seconds are ignored.
 - The word `unknown` has to be in lower case. A clock change at 24:00 counts as dated on the day that's written, and not the next.
 - An outage's time needs a time of day. A date alone is refused, since it could mean either end of that day.
 - An outage for a lamp that isn't listed is refused, even if it's outside the period. So is one that ends before it starts, and a lamp whose schedule isn't listed.
+- A refit's time may end in a decimal point and zeros, as a clock change's may, since that's still a whole second. One at 24:00 belongs to the day that begins.
+- Refits that clash, by being at one moment or by removing a lamp that isn't there, are only reported once each row of their file is right by itself. Of several clashes, the earliest in time is named.
 - Of several schedules that no lamp uses, the first in the file is named. That, and a period that the zone file doesn't cover, are only reported once the files have no other mistake, such as a lamp whose schedule isn't listed.
 - Columns may be in any order or case. Other columns, blank rows and spaces of any kind around a cell are ignored. A quoted cell has to have its spaces inside the quotes. The names of lamps and schedules have to match exactly.
 - A quoted cell may run over several lines. But a row is refused if two of its lines each have enough commas to be a whole row, since that's what stray quotes and ditto marks make.
@@ -28,4 +33,4 @@ There are none.
 - A lamp may be anywhere, even at a pole.
 - `--angle` is from 0 to 90. A negative angle is refused, since it's most likely an elevation given by mistake. Nothing is added for refraction or height.
 - An option that's given twice is refused.
-- A run is refused if its lamps, burning without a break for the period and two days more, would pass some 9 trillion kWh, which is the most that a total can hold.
+- A run is refused if its lamps, burning without a break for the period and two days more, would pass some 9 trillion kWh, which is the most that a total can hold. Each lamp counts at the most watts that it ever has, even before or after the period.
