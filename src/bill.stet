@@ -1,24 +1,15 @@
 // Turns a lamp's usage into the figures that are printed: one pair for each day, and their total.
 import time
 import ./clocks { Clocks, around_day }
-import ./dimming { Schedule }
+import ./fittings { Fittings, milliwatts_at, most_watts }
 import ./meter { Meter, Usage, seconds_around }
 import ./outages { Outage, is_unpowered }
 import ./sun
 
 pub type Hours = Decimal(4)
 pub type KilowattHours = Decimal(6)
-pub type Power = Decimal(3)
-pub type Watts = Power where it >= 0, "can't be negative"
 
-pub data Lamp {
-  name: Text,
-  place: sun.Place,
-  watts: Watts,
-  schedule: Schedule,
-  schedule_name: Text = "",  // This is empty if the lamp isn't dimmed.
-  outages: List<Outage> = [],
-}
+pub data Lamp { name: Text, place: sun.Place, fittings: Fittings, outages: List<Outage> = [] }
 
 // Local calendar days, including both ends.
 pub data Period { first: time.DayNumber, last: time.DayNumber } where first <= last
@@ -27,16 +18,15 @@ pub data Figures { hours: Hours, energy: KilowattHours }
 
 // Both figures are rounded down, so that rounding never bills for time that wasn't used. An hour is
 // 10,000 units of `Hours`, and a milliwatt at 100% for 3,600 seconds is one of `KilowattHours`.
-spec fn Figures.stand_for(self, burn_seconds: Int, percent_seconds: Int, watts: Watts) -> Bool {
+spec fn Figures.stand_for(self, burn_seconds: Int, drawn: Int) -> Bool {
   @hours.units == (burn_seconds * 10_000).floor_div(3600)
-    and @energy.units == (percent_seconds * watts.units).floor_div(100 * 3600)
+    and @energy.units == drawn.floor_div(100 * 3600)
 }
 
-fn figures_for(usage: Usage, watts: Watts) -> Figures {
-  claim result.stand_for(usage.burn_seconds, usage.percent_seconds, watts)
+fn figures_for(usage: Usage) -> Figures {
+  claim result.stand_for(usage.burn_seconds, usage.drawn)
 
-  energy = usage.percent_seconds.mul_div(watts.units, 100 * 3600, :floor)
-    else panic("`can_count` allowed these watts")
+  energy = Int.of(usage.drawn.floor_div(100 * 3600)) else panic("`can_count` allowed these watts")
   Figures { hours: to_hours(usage.burn_seconds), energy: KilowattHours.units(energy) }
 }
 
@@ -52,7 +42,7 @@ pub fn add_up(parts: [Figures]) -> Figures {
 // Returns whether the energy of all the lamps is sure to fit in a total, of some 9 trillion kWh.
 pub fn can_count(lamps: [Lamp], period: Period) -> Bool {
   hours = (period.last - period.first + 3) * 24  // This covers `around_day` of each day.
-  lamps.sum(lamp => i128(lamp.watts.units)) <= Int.max_value() / hours
+  lamps.sum(lamp => i128(most_watts(lamp.fittings).units)) <= Int.max_value() / hours
 }
 
 pub data Day { number: time.DayNumber, elapsed_seconds: Int, figures: Figures }
@@ -62,24 +52,23 @@ pub type Bill { pub readonly days: List<Day>, pub readonly total: Figures }
   claim @total.energy.units == @days.sum(day => day.figures.energy.units)
 
 // A day's figures stand for exactly the seconds that fall on it.
-spec fn Day.is_charged_by(self, meter: Meter, watts: Watts) -> Bool {
+spec fn Day.is_charged_by(self, meter: Meter) -> Bool {
   @figures.stand_for(
     seconds_around(@number).sum(second => meter.burned_in(@number, second)),
     seconds_around(@number).sum(second => meter.drawn_in(@number, second)),
-    watts,
   )
 }
 
-pub fn Bill.new(meter: Meter, watts: Watts, period: Period) -> Bill {
+pub fn Bill.new(meter: Meter, period: Period) -> Bill {
   claim result.days.size == period.last - period.first + 1
   claim every index, day in result.days {
-    day.number == period.first + index and day.is_charged_by(meter, watts)
+    day.number == period.first + index and day.is_charged_by(meter)
   }
 
   var days = List<Day>()
   for number in period.first..period.last + 1 {
     usage = meter.measure(number)
-    figures = figures_for(usage, watts)
+    figures = figures_for(usage)
     days.push(Day { number, elapsed_seconds: usage.elapsed_seconds, figures })
   }
 
@@ -90,11 +79,17 @@ pub fn Bill.new(meter: Meter, watts: Watts, period: Period) -> Bill {
 pub fn Lamp.meter(self, clocks: Clocks, angle: sun.Depression, period: Period) -> Meter {
   claim result.clocks == clocks
   claim every second: Int {
-    if is_unpowered(@outages, second) or not result.is_dark.at(second) {
-      result.level_at(second) == 0
+    if @fittings.at(second) is some(fitting)
+        and result.is_dark.at(second)
+        and not is_unpowered(@outages, second) {
+      fitting.schedule.calls_for(clocks.time_at(second), result.level_at(second))
     } else {
-      @schedule.calls_for(clocks.time_at(second), result.level_at(second))
+      result.level_at(second) == 0
     }
+  }
+
+  claim every second: Int {
+    result.milliwatts_at(second) == milliwatts_at(@fittings, second)
   }
 
   // Throughout the period, it's dark when it is at the lamp's own place, by the given angle.
@@ -106,7 +101,7 @@ pub fn Lamp.meter(self, clocks: Clocks, angle: sun.Depression, period: Period) -
 
   (start, _) = around_day(period.first)
   (_, end) = around_day(period.last)
-  Meter.new(clocks, sun.darkness(@place, angle, start, end), @outages, @schedule)
+  Meter.new(clocks, sun.darkness(@place, angle, start, end), @outages, @fittings)
 }
 
 // The percentage of its watts that a lamp is charged for one second of a day, by the rules alone.
@@ -114,19 +109,25 @@ spec fn Lamp.level_on(self, clocks: Clocks, angle: sun.Depression, day: Int, sec
   opaque
   if clocks.day_at(second) != day or is_unpowered(@outages, second) { return 0 }
   if not sun.is_dark_at(@place, angle, second) { return 0 }
-  @schedule.windows.first_where(window => window.covers(clocks.time_at(second)))?.percent else 100
+  windows = @fittings.at(second)?.schedule.windows else return 0
+  windows.first_where(window => window.covers(clocks.time_at(second)))?.percent else 100
+}
+
+// That percentage, times the milliwatts that the lamp has at that second.
+spec fn Lamp.drawn_on(self, clocks: Clocks, angle: sun.Depression, day: Int, second: Int) -> Int {
+  @level_on(clocks, angle, day, second) * milliwatts_at(@fittings, second)
 }
 
 spec fn Day.is_owed_for(self, lamp: Lamp, clocks: Clocks, angle: sun.Depression) -> Bool {
   @figures.stand_for(
     seconds_around(@number)
       .sum(second => if lamp.level_on(clocks, angle, @number, second) > 0 { 1 } else { 0 }),
-    seconds_around(@number).sum(second => lamp.level_on(clocks, angle, @number, second)),
-    lamp.watts,
+    seconds_around(@number).sum(second => lamp.drawn_on(clocks, angle, @number, second)),
   )
 }
 
-// A lamp's bill from end to end: each day stands for its own watts, place, schedule and outages.
+// A lamp's bill from end to end: each day stands for its own place and outages, and for the watts
+// and schedule that it had at each second.
 pub proof fn bill_follows_the_rules(
   lamp: Lamp,
   clocks: Clocks,
@@ -134,13 +135,13 @@ pub proof fn bill_follows_the_rules(
   period: Period,
 ) {
   claim if lamp.meter(clocks, angle, period) returns meter {
-    if Bill.new(meter, lamp.watts, period) returns bill {
+    if Bill.new(meter, period) returns bill {
       every day in bill.days { day.is_owed_for(lamp, clocks, angle) }
     }
   }
 
   if lamp.meter(clocks, angle, period) returns meter {
-    if Bill.new(meter, lamp.watts, period) returns bill {
+    if Bill.new(meter, period) returns bill {
       prove every day in bill.days { day.is_owed_for(lamp, clocks, angle) } by {
         same_levels(lamp, clocks, angle, meter, day)
       }
@@ -150,14 +151,16 @@ pub proof fn bill_follows_the_rules(
 
 // If the meter and the rules agree on each second, they agree on the day.
 proof fn same_levels(lamp: Lamp, clocks: Clocks, angle: sun.Depression, meter: Meter, day: Day) {
-  require day.is_charged_by(meter, lamp.watts)
+  require day.is_charged_by(meter)
   require every second in seconds_around(day.number) {
-    meter.drawn_in(day.number, second) == lamp.level_on(clocks, angle, day.number, second)
+    meter.drawn_in(day.number, second) == lamp.drawn_on(clocks, angle, day.number, second)
+      and (meter.burned_in(day.number, second) == 1)
+        == (lamp.level_on(clocks, angle, day.number, second) > 0)
   }
 
   claim day.is_owed_for(lamp, clocks, angle)
 
   spec seconds = seconds_around(day.number)
   prove seconds.sum(second => meter.drawn_in(day.number, second))
-    == seconds.sum(second => lamp.level_on(clocks, angle, day.number, second))
+    == seconds.sum(second => lamp.drawn_on(clocks, angle, day.number, second))
 }

@@ -3,9 +3,10 @@
 import csv
 import time
 import unicode
-import ./bill { Lamp, Period, Watts }
+import ./bill { Lamp, Period }
 import ./clocks { ClockTime, Clocks, Offset }
 import ./dimming { Percent, Schedule, Window }
+import ./fittings { Fitting, Fittings, Watts }
 import ./outages { Outage, is_unpowered }
 import ./sun { Latitude, Longitude, Place }
 import ./timeline { Change, Timeline }
@@ -395,13 +396,15 @@ LampRow is csv.Csv
 spec fn LampRow.stands_for(self, lamp: Lamp, schedules: Map<Text, Schedule>) -> Bool {
   lamp.name == @lamp
     and identical(lamp.place, Place { latitude: @latitude, longitude: @longitude })
-    and lamp.watts == @watts
-    and lamp.schedule_name == @schedule
+    and lamp.fittings.first is some(fitting)
+    and fitting.watts == @watts
+    and fitting.schedule_name == @schedule
     and (if @schedule.is_empty() {
-      lamp.schedule.windows.is_empty()
+      fitting.schedule.windows.is_empty()
     } else {
-      schedules.get(@schedule) == lamp.schedule
+      schedules.get(@schedule) == fitting.schedule
     })
+    and lamp.fittings.changes.is_empty()
     and lamp.outages.is_empty()
 }
 
@@ -418,7 +421,7 @@ pub fn read_lamps(text: Str, schedules: Map<Text, Schedule>) -> Map<Text, Lamp> 
   claim if succeeds {
     every name, lamp in result {
       any decode_row<LampRow> returned row {
-        row.lamp == name and row.schedule == lamp.schedule_name
+        row.lamp == name and row.schedule == lamp.fittings.first?.schedule_name
       }
     }
   }
@@ -434,12 +437,12 @@ pub fn read_lamps(text: Str, schedules: Map<Text, Schedule>) -> Map<Text, Lamp> 
       fail BadRow { message: "the lamp \"{row.lamp}\" is listed twice" }
     }
 
+    schedule = find_schedule(schedules, row.schedule)
+    fitting = Fitting { watts: row.watts, schedule, schedule_name: row.schedule }
     lamps[row.lamp] = Lamp {
       name: row.lamp,
       place: Place { latitude: row.latitude, longitude: row.longitude },
-      watts: row.watts,
-      schedule: find_schedule(schedules, row.schedule),
-      schedule_name: row.schedule,
+      fittings: Fittings.constant(fitting),
     }
   })
 
@@ -454,10 +457,10 @@ fn find_schedule(schedules: Map<Text, Schedule>, name: Str) -> Schedule {
 // Returns the name of the first schedule that no lamp uses, which is most likely mistyped.
 pub fn first_unused(schedules: Map<Text, Schedule>, lamps: [Lamp]) -> Text? {
   claim (result is none) == every name, _ in schedules {
-    any lamp in lamps { lamp.schedule_name == name }
+    any lamp in lamps { lamp.fittings.first?.schedule_name == name }
   }
 
-  used = Set.of(lamps.map(lamp => lamp.schedule_name))
+  used = Set.of(lamps.filter_map(lamp => lamp.fittings.first?.schedule_name))
   schedules.keys().first_where(name => not used.has(name))
 }
 

@@ -1,4 +1,4 @@
-import ./samples { hour, london, utc }
+import ./samples { hour, london, steady, utc }
 
 fn zone_mistake(text: Str) -> Text {
   _ = read_zone(text) catch mistake { return "{mistake}" }
@@ -133,8 +133,8 @@ test "a lamp has a place, its watts and perhaps a schedule" {
   lamps = lamps_of("b,51.5,-0.12,70.5,night\na,-90,180,0,\n")
   expect lamps.keys() == ["b", "a"]
   expect lamps["b"].place == Place { latitude: 51.5, longitude: -0.12 }
-  expect lamps["b"].watts == 70.5 and lamps["b"].schedule.windows.size == 1
-  expect lamps["a"].schedule == Schedule.undimmed()
+  expect lamps["b"].fittings.first is some(b) and b.watts == 70.5 and b.schedule.windows.size == 1
+  expect lamps["a"].fittings == steady(0)
 }
 
 // The proofs stop short of which cell goes in which field, so this tries each order of the columns.

@@ -1,5 +1,6 @@
 import ./clocks { Offset }
-import ./dimming { Window }
+import ./dimming { Schedule, Window }
+import ./fittings { Power }
 import ./samples { day, hour, london, utc }
 
 fn dimmed(from: Int, to: Int, percent: Percent) -> Schedule {
@@ -8,16 +9,17 @@ fn dimmed(from: Int, to: Int, percent: Percent) -> Schedule {
   schedule
 }
 
-// The lamp is in the dark all day, so that only the clocks and the outages matter.
+// The lamp is one milliwatt, and in the dark all day, so that only the clocks and outages matter.
 fn measure(clocks: Clocks, date: Str, schedule: Schedule, outages: [Outage] = []) -> Usage {
-  Meter.new(clocks, Timeline.constant(true), outages, schedule).measure(day(date))
+  fittings = Fittings.constant(Fitting { watts: 0.001, schedule })
+  Meter.new(clocks, Timeline.constant(true), outages, fittings).measure(day(date))
 }
 
 fn hours(elapsed: Int, burned: Int, percent_hours: Int) -> Usage {
   Usage {
     elapsed_seconds: elapsed * hour,
     burn_seconds: burned * hour,
-    percent_seconds: percent_hours * hour,
+    drawn: percent_hours * hour,
   }
 }
 
@@ -62,20 +64,31 @@ type Hour = Int where 0 <= it < 96
 type ClockHour = Int where 0 <= it < 24
 type OffsetHours = Int where -24 < it < 24
 
+// A lamp's milliwatts, and its one window.
+type Model = (u16, ClockHour, ClockHour, Percent)
+
+fn fitting_of(model: Model?) -> Fitting? {
+  (milliwatts, from, to, percent) = try model
+  schedule = if from == to { Schedule.undimmed() } else { dimmed(from * hour, to * hour, percent) }
+  Fitting { watts: Power.units(Int(milliwatts)), schedule }
+}
+
 test "agrees with a model that looks at each hour" (
   changes: List<(Hour, OffsetHours)>,
   light: List<Hour>,
   cuts: List<(Hour, Hour)>,
-  window: (ClockHour, ClockHour, Percent),
+  first: Model?,
+  refits: List<(Hour, Model?)>,
 ) {
   light_hours = light.map(at => Int(at))
   var offsets = Timeline<Offset>.constant(0), is_dark = Timeline.constant(true)
   for (at, ahead) in changes.sorted() { offsets.set_from(at * hour, ahead * hour) }
   for at in 0..=96 { is_dark.set_from(at * hour, not light_hours.has(at)) }
   outages = cuts.map(((a, b)) => Outage { start: min(a, b) * hour, end: max(a, b) * hour })
-  (from, to, percent) = window
-  schedule = if from == to { Schedule.undimmed() } else { dimmed(from * hour, to * hour, percent) }
-  meter = Meter.new(Clocks { offsets }, is_dark, outages, schedule)
+  in_order = refits.sorted_by(refit => refit.0)
+  var fittings = Fittings.constant(fitting_of(first))
+  for (at, model) in in_order { fittings.set_from(at * hour, fitting_of(model)) }
+  meter = Meter.new(Clocks { offsets }, is_dark, outages, fittings)
 
   for date in 0..4 {
     var elapsed = 0, burned = 0, percent_hours = 0
@@ -84,9 +97,11 @@ test "agrees with a model that looks at each hour" (
       if local.floor_div(24) != date { continue }
       elapsed += 1
       if light_hours.has(at) or cuts.any(((a, b)) => min(a, b) <= at < max(a, b)) { continue }
+      had = if in_order.last_where(refit => refit.0 <= at) is some(refit) { refit.1 } else { first }
+      (milliwatts, from, to, percent) = had else continue
       level = if (local - from).floor_mod(24) < (to - from).floor_mod(24) { percent } else { 100 }
       if level > 0 { burned += 1 }
-      percent_hours += level
+      percent_hours += level * milliwatts
     }
 
     expect meter.measure(date) == hours(elapsed, burned, percent_hours)

@@ -77,10 +77,10 @@ fn write_lamp(
   angle: Depression,
   period: Period,
 ) -> Figures {
-  claim result == Bill.new(lamp.meter(clocks, angle, period), lamp.watts, period).total
+  claim result == Bill.new(lamp.meter(clocks, angle, period), period).total
   claim csv.Writer.write_row.calls.size == period.last - period.first + 2
   claim before csv.Writer.write_row(_, cells) {
-    owed = Bill.new(lamp.meter(clocks, angle, period), lamp.watts, period)
+    owed = Bill.new(lamp.meter(clocks, angle, period), period)
     if owed.days.get(csv.Writer.write_row.calls.size) is some(day) {
       shows(cells, lamp.name, day.figures) and cells[1] == "{time.Date.from_day_number(day.number)}"
     } else {
@@ -89,7 +89,7 @@ fn write_lamp(
   }
 
   meter = lamp.meter(clocks, angle, period)
-  lamp_bill = Bill.new(meter, lamp.watts, period)
+  lamp_bill = Bill.new(meter, period)
   for day in lamp_bill.days {
     write_day(edit out, lamp.name, day, sky_on(day.number, clocks, meter.is_dark))
   }

@@ -1,15 +1,10 @@
 import ./clocks { Offset }
-import ./dimming { Schedule }
-import ./samples { day, hour, london, utc }
+import ./fittings { Power }
+import ./samples { day, hour, london, steady, utc }
 import ./sun { Place }
 
 fn lamp_at(name: Str, latitude: F64) -> Lamp {
-  Lamp {
-    name,
-    place: Place { latitude, longitude: 0.0 },
-    watts: 100,
-    schedule: Schedule.undimmed(),
-  }
+  Lamp { name, place: Place { latitude, longitude: 0.0 }, fittings: steady(100) }
 }
 
 fn report(lamps: [Lamp], first: Str, last: Str, clocks: Clocks = london()) -> List<Text> {
@@ -50,7 +45,8 @@ test "a lamp's rows are the same alone as among others, and the printed days add
 ) {
   var lamps = List<Lamp>(), rows_alone = List<Text>()
   for index, (latitude, watts) in town {
-    lamps.push(Lamp { ..lamp_at("L{index}", F64(latitude)), watts: bill.Power.units(Int(watts)) })
+    fittings = steady(Power.units(Int(watts)))
+    lamps.push(Lamp { ..lamp_at("L{index}", F64(latitude)), fittings })
     rows_alone.extend(report(lamps[index..], "2026-10-24", "2026-10-26")[1..5])
   }
 

@@ -1,6 +1,8 @@
 // Helpers that several modules' tests share.
 import time
 import ./clocks { Clocks }
+import ./dimming { Schedule }
+import ./fittings { Fitting, Fittings, Watts }
 import ./timeline { Timeline }
 
 pub const hour = 3600
@@ -20,3 +22,8 @@ pub fn london() -> Clocks {
   offsets.set_from(utc("2026-10-25T01:00"), 0)
   Clocks { offsets }
 }
+
+pub fn undimmed(watts: Watts) -> Fitting { Fitting { watts, schedule: Schedule.undimmed() } }
+
+// A lamp that's never dimmed or refitted.
+pub fn steady(watts: Watts) -> Fittings { Fittings.constant(undimmed(watts)) }

@@ -1,19 +1,22 @@
 // A value that changes at certain seconds, and stays the same in between. The zone's offset, a
-// dimming schedule, darkness and a lamp's outages are all timelines.
+// dimming schedule, darkness, and a lamp's outages and fittings are all timelines.
 
 // From the second `at` on, the value is `value`.
 pub data Change<T> { at: Int, value: T }
 
-pub type Timeline<T: Plain> { pub readonly first: T, pub readonly changes: List<Change<T>> }
+pub type Timeline<T: Copy + Owned + Equal> {
+  pub readonly first: T,
+  pub readonly changes: List<Change<T>>,
+}
   claim every j in 0..@changes.size {
     every i in 0..j { @changes[i].at < @changes[j].at }
   }
 
 // A value, and the first second at which it may be different.
-pub data Run<T> { value: T, until: Int }
+pub data Run<T> { value: read T, until: Int }
 
 // What a timeline means: the latest change that has happened by `second` decides.
-spec fn value_after<T: Plain>(first: T, changes: [Change<T>], second: Int) -> T {
+spec fn value_after<T: Copy + Owned + Equal>(first: T, changes: [Change<T>], second: Int) -> T {
   latest = changes.last() else return first
   if latest.at <= second { return latest.value }
   value_after(first, changes[..changes.size - 1], second)
