@@ -3,6 +3,7 @@ import csv
 import time
 import ./bill { Bill, Figures, Lamp, Period, add_up, to_hours }
 import ./clocks { ClockTime, Clocks, around_day, seconds_per_day }
+import ./fittings { Fittings }
 import ./sun { Depression }
 import ./timeline { Timeline }
 
@@ -91,7 +92,8 @@ fn write_lamp(
   meter = lamp.meter(clocks, angle, period)
   lamp_bill = Bill.new(meter, period)
   for day in lamp_bill.days {
-    write_day(edit out, lamp.name, day, sky_on(day.number, clocks, meter.is_dark))
+    sky = sky_on(day.number, clocks, meter.is_dark)
+    write_day(edit out, lamp.name, day, sky, lamp_remarks(day.number, clocks, lamp.fittings))
   }
 
   write_total(edit out, lamp.name, lamp_bill.total, note: "")
@@ -107,7 +109,7 @@ fn write_total_of_all(edit out: csv.Writer, totals: [Figures]) {
   write_total(edit out, "", add_up(totals), note: "all lamps")
 }
 
-fn write_day(edit out: csv.Writer, lamp: Str, day: bill.Day, sky: Sky) {
+fn write_day(edit out: csv.Writer, lamp: Str, day: bill.Day, sky: Sky, remarks: [Text]) {
   out.write_row([
     lamp,
     "{time.Date.from_day_number(day.number)}",
@@ -115,7 +117,7 @@ fn write_day(edit out: csv.Writer, lamp: Str, day: bill.Day, sky: Sky) {
     sky.dusks.map(clock_text).join(" "),
     "{day.figures.hours}",
     "{day.figures.energy}",
-    note_on(day.elapsed_seconds, sky),
+    note_on(day.elapsed_seconds, sky, remarks),
   ])
 }
 
@@ -149,8 +151,42 @@ fn sky_on(day: time.DayNumber, clocks: Clocks, is_dark: Timeline<Bool>) -> Sky {
   sky
 }
 
-// Says what's unusual about a day.
-fn note_on(elapsed_seconds: Int, sky: Sky) -> Text {
+// Says what a day's refits did, in the order that they happened, or else if there was no lamp.
+fn lamp_remarks(day: time.DayNumber, clocks: Clocks, fittings: Fittings) -> List<Text> {
+  (start, end) = around_day(day)
+  var remarks = List<Text>()
+  for refit in fittings.changes_in(start, end) {
+    if clocks.read(refit.at, end).day != day { continue }
+    had_lamp = fittings.run_from(refit.at - 1, end).value is not none
+    remarks.push_unique(refit_remark(had_lamp, refit.value is not none))
+  }
+
+  if remarks.is_empty() and not has_lamp_on(day, clocks, fittings) { remarks.push("no lamp") }
+  remarks
+}
+
+table refit_remark(had_lamp: Bool, has_lamp: Bool) -> Str {
+  false | _     => "installed"
+  true  | false => "removed"
+  true  | true  => "refitted"
+}
+
+// Even with no refit, one second can't speak for the day, since the day may be in pieces.
+fn has_lamp_on(day: time.DayNumber, clocks: Clocks, fittings: Fittings) -> Bool {
+  (start, end) = around_day(day)
+  var now = start
+  while now < end {
+    clock = clocks.read(now, end)
+    fitting = fittings.run_from(now, clock.until)
+    if clock.day == day and fitting.value is not none { return true }
+    now = fitting.until
+  }
+
+  false
+}
+
+// Says what's unusual about a day. The remarks about the lamp come last.
+fn note_on(elapsed_seconds: Int, sky: Sky, remarks: [Text] = []) -> Text {
   if elapsed_seconds == 0 { return "the clocks skip this day" }
 
   var notes = List<Text>()
@@ -160,6 +196,7 @@ fn note_on(elapsed_seconds: Int, sky: Sky) -> Text {
 
   remark = sky_remark(not sky.dawns.is_empty(), not sky.dusks.is_empty(), sky.is_ever_dark)
   if remark is some(text) { notes.push(text) }
+  notes.extend(remarks)
   notes.join(" and ")
 }
 

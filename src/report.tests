@@ -1,6 +1,6 @@
 import ./clocks { Offset }
 import ./fittings { Power }
-import ./samples { day, hour, london, steady, utc }
+import ./samples { day, hour, london, steady, undimmed, utc }
 import ./sun { Place }
 
 fn lamp_at(name: Str, latitude: F64) -> Lamp {
@@ -94,3 +94,84 @@ test "a dusk near midnight is listed on the day that it falls on" {
 
 expect note_on(seconds_per_day, Sky { dusks: [0], is_ever_dark: true }) == "no dawn"
 expect clock_text(7 * hour + 5 * 60 + 9) == "07:05:09"
+
+fn notes_of(lamp: Lamp, first: Str, last: Str, clocks: Clocks = london()) -> List<Text> {
+  rows = report([lamp], first, last, clocks)
+  rows[1..rows.size - 2].map(row => Text(row.cut_last(',').1 else panic("a row has commas")))
+}
+
+// A lamp that's there at first, with whether it is after each refit. The times are in UTC.
+fn refitted(refits: [(Str, Bool)], latitude: F64 = 51.5) -> Lamp {
+  var lamp = lamp_at("a", latitude)
+  for (at, is_there) in refits {
+    lamp.fittings.set_from(utc(at), if is_there { some(undimmed(100)) } else { none })
+  }
+
+  lamp
+}
+
+test "a refit is noted on its local day, and one at 00:00 on the day that begins" {
+  lamp =
+    refitted([("2026-06-01T22:59", true), ("2026-06-02T23:00", false), ("2026-06-04T23:00", true)])
+  expect notes_of(lamp, "2026-06-01", "2026-06-06")
+    == ["refitted", "", "removed", "no lamp", "installed", ""]
+}
+
+test "each word comes once, in the order that they first happened, after any other note" {
+  var refits = List<(Str, Bool)>()
+  for index, at in [
+    "2026-10-25T01:00", "2026-10-25T02:00", "2026-10-25T03:00", "2026-10-25T04:00",
+  ] {
+    refits.push((at, index % 2 == 1))
+  }
+
+  refits.append([("2026-10-25T05:00", true), ("2026-10-25T06:00", false)])
+  expect notes_of(refitted(refits, 89.0), "2026-10-25", "2026-10-26") == [
+    "25-hour day and dark all day and removed and installed and refitted",
+    "dark all day and no lamp",
+  ]
+}
+
+test "a day that the clocks skip doesn't say that there was no lamp" {
+  var offsets = Timeline<Offset>.constant(-10 * hour)
+  offsets.set_from(utc("2011-12-30T10:00"), 14 * hour)
+  lamp = refitted([("2011-01-01T00:00", false), ("2011-12-30T10:00", true)])
+  expect notes_of(lamp, "2011-12-29", "2011-12-31", Clocks { offsets })
+    == ["no lamp", "the clocks skip this day", "installed"]
+}
+
+// Everything in the model happens on the hour, in the first four days of 1970.
+type Hour = Int where 0 <= it < 96
+type OffsetHours = Int where -24 < it < 24
+
+test "the remarks agree with a model that looks at each hour, however the days are cut up" (
+  changes: List<(Hour, OffsetHours)>,
+  was_there: Bool,
+  events: List<(Hour, Bool)>,
+) {
+  var offsets = Timeline<Offset>.constant(0), refits = Map<Int, Bool>()
+  for (at, ahead) in changes.sorted() { offsets.set_from(at * hour, ahead * hour) }
+  for (at, is_there) in events { refits[at] = is_there }
+
+  var fittings = if was_there { steady(1) } else { Fittings.constant(none) }, is_there = was_there
+  var words = Map<Int, List<Text>>(), days_with_a_lamp = Set<Int>()
+  for at in -48..144 {
+    date = (at + (changes.sorted().last_where(change => change.0 <= at)?.1 else 0)).floor_div(24)
+    if refits.get(at) is some(stays) and (is_there or stays) {
+      fittings.set_from(at * hour, if stays { some(undimmed(1)) } else { none })
+      word = if not is_there { "installed" } else if stays { "refitted" } else { "removed" }
+      words.get_or_insert(date, []).push_unique(word)
+      is_there = stays
+    }
+
+    if is_there { days_with_a_lamp.add(date) }
+  }
+
+  for date in 0..4 {
+    if not words.has(date) {
+      words[date] = if days_with_a_lamp.has(date) { [] } else { ["no lamp"] }
+    }
+
+    expect lamp_remarks(date, Clocks { offsets }, fittings) == words[date]
+  }
+}

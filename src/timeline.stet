@@ -45,6 +45,14 @@ pub fn Timeline.set_from(edit self, start: Int, value: T) {
   @changes.push(Change { at: start, value })
 }
 
+// Returns the changes from `start` up to, but not including, `end`.
+pub fn Timeline.changes_in(self, start: Int, end: Int) -> [Change<T>] {
+  require start <= end
+
+  later = @changes[@changes.partition_point(change => change.at < start)..]
+  later[..later.partition_point(change => change.at < end)]
+}
+
 // Returns the value at `start`, and how long it lasts, looking no further than `limit`.
 pub fn Timeline.run_from(self, start: Int, limit: Int) -> Run<T> {
   require start < limit
