@@ -6,7 +6,7 @@ import unicode
 import ./bill { Lamp, Period }
 import ./clocks { ClockTime, Clocks, Offset }
 import ./dimming { Percent, Schedule, Window }
-import ./fittings { Fitting, Fittings, Watts }
+import ./fittings { Fitting, Fittings, Power, Watts }
 import ./outages { Outage, is_unpowered }
 import ./sun { Latitude, Longitude, Place }
 import ./timeline { Change, Timeline }
@@ -390,20 +390,54 @@ fn read_window(row: WindowRow) -> Window {
 
 fn parse_time_of_day(text: Str) -> ClockTime? { ClockTime.of(try parse_clock(text)) }
 
-data LampRow { lamp: Text, latitude: Latitude, longitude: Longitude, watts: Watts, schedule: Text }
+// Whether a row's watts and schedule stand for this fitting, or for there being no lamp.
+spec fn is_written_as(
+  fitting: Fitting?,
+  watts: Str,
+  schedule: Str,
+  schedules: Map<Text, Schedule>,
+) -> Bool {
+  some(fitted) = fitting else return watts == "none" and schedule.is_empty()
+  Power.read(watts) == fitted.watts
+    and fitted.schedule_name == schedule
+    and if schedule.is_empty() {
+      fitted.schedule.windows.is_empty()
+    } else {
+      schedules.get(schedule) == fitted.schedule
+    }
+}
+
+// Returns none if there's no lamp. A number is read just as the csv module would read it.
+fn read_watts(cell: Str) -> Watts? {
+  if cell == "none" { return none }
+
+  expected = "must be a number with at most 3 decimal places"
+  if cell.is_empty() { fail BadRow { message: "watts: is empty, but {expected}" } }
+
+  // A spreadsheet writes 1.5E+03 for a number whose other digits it has dropped.
+  is_scaled_up = cell.lower_ascii().cut('e').1 is some(power) and not power.starts_with("-")
+  if is_scaled_up or Power.read(cell) is not some(number) {
+    fail BadRow { message: "watts: {expected}" }
+  }
+
+  some(Watts.of(number) else fail BadRow { message: "watts: can't be negative" })
+}
+
+fn fitting_of(watts: Watts?, schedule_name: Str, schedules: Map<Text, Schedule>) -> Fitting? {
+  if watts is none and not schedule_name.is_empty() {
+    fail misread("schedule", schedule_name, "empty when the watts are none")
+  }
+
+  Fitting { watts: try watts, schedule: find_schedule(schedules, schedule_name), schedule_name }
+}
+
+data LampRow { lamp: Text, latitude: Latitude, longitude: Longitude, watts: Text, schedule: Text }
 LampRow is csv.Csv
 
 spec fn LampRow.stands_for(self, lamp: Lamp, schedules: Map<Text, Schedule>) -> Bool {
   lamp.name == @lamp
     and identical(lamp.place, Place { latitude: @latitude, longitude: @longitude })
-    and lamp.fittings.first is some(fitting)
-    and fitting.watts == @watts
-    and fitting.schedule_name == @schedule
-    and (if @schedule.is_empty() {
-      fitting.schedule.windows.is_empty()
-    } else {
-      schedules.get(@schedule) == fitting.schedule
-    })
+    and is_written_as(lamp.fittings.first, @watts, @schedule, schedules)
     and lamp.fittings.changes.is_empty()
     and lamp.outages.is_empty()
 }
@@ -420,14 +454,13 @@ pub fn read_lamps(text: Str, schedules: Map<Text, Schedule>) -> Map<Text, Lamp> 
 
   claim if succeeds {
     every name, lamp in result {
-      any decode_row<LampRow> returned row {
-        row.lamp == name and row.schedule == lamp.fittings.first?.schedule_name
-      }
+      any decode_row<LampRow> returned row { row.lamp == name and row.stands_for(lamp, schedules) }
     }
   }
 
   var lamps = Map<Text, Lamp>()
   each_row<LampRow>(text, (row, _) => {
+    watts = read_watts(row.watts)
     if row.lamp.is_blank() { fail BadRow { message: "the lamp has no name" } }
     if row.lamp.chars.any(char => char.is_unsafe_to_print()) {
       fail BadRow { message: "the lamp's name has a control character" }
@@ -437,12 +470,10 @@ pub fn read_lamps(text: Str, schedules: Map<Text, Schedule>) -> Map<Text, Lamp> 
       fail BadRow { message: "the lamp \"{row.lamp}\" is listed twice" }
     }
 
-    schedule = find_schedule(schedules, row.schedule)
-    fitting = Fitting { watts: row.watts, schedule, schedule_name: row.schedule }
     lamps[row.lamp] = Lamp {
       name: row.lamp,
       place: Place { latitude: row.latitude, longitude: row.longitude },
-      fittings: Fittings.constant(fitting),
+      fittings: Fittings.constant(fitting_of(watts, row.schedule, schedules)),
     }
   })
 

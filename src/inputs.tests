@@ -137,6 +137,35 @@ test "a lamp has a place, its watts and perhaps a schedule" {
   expect lamps["a"].fittings == steady(0)
 }
 
+test "a lamp may be yet to be installed" {
+  expect lamps_of("a,0,0,none,")["a"].fittings == Fittings.constant(none)
+}
+
+data NumberOfWatts { watts: Watts }
+NumberOfWatts is csv.Csv
+
+fn watts_by_csv(cell: Str) -> Text {
+  rows = csv.decode<NumberOfWatts>("watts,other\n{cell},x", ',') catch wrong { return "{wrong}" }
+  "{rows[0].watts}"
+}
+
+fn watts_as_read(cell: Str) -> Text {
+  watts = read_watts(cell) catch bad { return "{bad.on_line(2)}" }
+  "{watts else panic("the cell isn't none")}"
+}
+
+// The csv module read this column until it could say none.
+test "a number of watts is accepted or refused just as the csv module would" {
+  for sign in ["", "+", "-", "'"] {
+    for digits in ["", "0", "070", "70.", ".5", "1.500", "1.0001", "7 0", "9223372036854775.808"] {
+      for suffix in ["", "e", "e0", "e2", "E2", "E+02", "e-0", "e-2", "E-03", "e-1000", "W"] {
+        cell = "{sign}{digits}{suffix}"
+        expect watts_as_read(cell) == watts_by_csv(cell)
+      }
+    }
+  }
+}
+
 // The proofs stop short of which cell goes in which field, so this tries each order of the columns.
 test "a lamp's cells are found by their column's name" {
   var cells = [
@@ -163,6 +192,8 @@ table BadLamps     | rows: Str            | message: Str {
   negative_watts   | "a,0,0,-1,"          | "watts: can't be negative, on line 2"
   no_watts         | "a,0,0,,"            | "watts: is empty, but must be a number with at most 3 decimal places, on line 2"
   too_exact        | "a,0,0,1.0001,"      | "watts: must be a number with at most 3 decimal places, on line 2"
+  upper_case_none  | "a,0,0,None,"        | "watts: must be a number with at most 3 decimal places, on line 2"
+  dimmed_none      | "a,0,0,none,night"   | `schedule: must be empty when the watts are none, but is "night", on line 2`
   unknown_schedule | "a,0,0,1,nihgt"      | `--schedules has no schedule "nihgt", on line 2`
 }
 
