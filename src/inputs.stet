@@ -538,11 +538,12 @@ pub fn read_outages(text: Str, clocks: Clocks, edit lamps: Map<Text, Lamp>) {
   claim lamps.keys() == (old lamps).keys()
 
   each_row<OutageRow>(text, (row, _) => {
-    edit lamp = lamps.get(row.lamp)
-      else fail BadRow { message: "--lamps has no lamp \"{row.lamp}\"" }
+    edit lamp = lamps.get(row.lamp) else fail unlisted(row.lamp)
     lamp.outages.push(read_outage(row, clocks))
   })
 }
+
+fn unlisted(lamp: Str) -> BadRow { BadRow { message: "--lamps has no lamp \"{lamp}\"" } }
 
 // A second that had no power for any part of it is out. With no end, the lamp is still out.
 fn read_outage(row: OutageRow, clocks: Clocks) -> Outage {
@@ -591,4 +592,95 @@ fn read_time(column: Str, cell: Str, clocks: Clocks) -> (Int, Text) {
   }
 
   (second, stamp.fraction)
+}
+
+data RefitRow { lamp: Text, at: Text, watts: Text, schedule: Text }
+RefitRow is csv.Csv
+
+spec fn RefitRow.stands_for(
+  self,
+  change: Change<Fitting?>,
+  clocks: Clocks,
+  schedules: Map<Text, Schedule>,
+) -> Bool {
+  falls_in(@at, clocks, change.at)
+    and not has_fraction(@at)
+    and is_written_as(change.value, @watts, @schedule, schedules)
+}
+
+data Refit { lamp: Text, change: Change<Fitting?>, line: Int }
+
+// Gives each lamp its refits.
+pub fn read_refits(
+  text: Str,
+  clocks: Clocks,
+  schedules: Map<Text, Schedule>,
+  edit lamps: Map<Text, Lamp>,
+) {
+  claim if succeeds { has_decoded<RefitRow>(rows_in(text)) }
+  claim if succeeds {
+    every decode_row<RefitRow> returned row {
+      lamps.get(row.lamp) is some(lamp)
+        and any change in lamp.fittings.changes { row.stands_for(change, clocks, schedules) }
+    }
+  }
+
+  // A lamp only gains the refits whose rows name it, and nothing else about it changes.
+  claim if succeeds {
+    every name, lamp in lamps {
+      (old lamps).get(name) is some(was)
+        and identical(lamp, Lamp { ..was, fittings: lamp.fittings })
+        and lamp.fittings.first == was.fittings.first
+        and every change in lamp.fittings.changes {
+          was.fittings.changes.has(change) or any decode_row<RefitRow> returned row {
+            row.lamp == name and row.stands_for(change, clocks, schedules)
+          }
+        }
+    }
+  }
+
+  claim lamps.keys() == (old lamps).keys()
+
+  var refits = List<Refit>()
+  each_row<RefitRow>(text, (row, line) => {
+    if not lamps.has(row.lamp) { fail unlisted(row.lamp) }
+    refits.push(Refit { lamp: row.lamp, change: read_refit(row, clocks, schedules), line })
+  })
+
+  // The sort is stable, so of two refits at one moment, it's the lower row that's refused.
+  refits.sort_by(refit => refit.change.at)
+  for refit in refits {
+    add_refit(edit lamps[refit.lamp].fittings, refit.change) catch bad {
+      fail bad.on_line(refit.line)
+    }
+  }
+}
+
+fn read_refit(row: RefitRow, clocks: Clocks, schedules: Map<Text, Schedule>) -> Change<Fitting?> {
+  claim if succeeds { row.stands_for(result, clocks, schedules) }
+
+  (at, fraction) = read_time("at", row.at, clocks)
+  if not fraction.is_empty() { fail misread("at", row.at, "a whole second") }
+  Change { at, value: fitting_of(read_watts(row.watts), row.schedule, schedules) }
+}
+
+// A lamp's refits have to be added in order of time.
+fn add_refit(edit fittings: Fittings, change: Change<Fitting?>) {
+  claim if succeeds {
+    fittings.changes == old fittings.changes + [change] and fittings.first == old fittings.first
+  }
+
+  claim fails
+    == ((any earlier in old fittings.changes { earlier.at >= change.at })
+      or (change.value is none and (old fittings).at(change.at) is none))
+
+  if fittings.changes.last() is some(latest) and latest.at >= change.at {
+    fail BadRow { message: "the lamp has another refit at the same moment" }
+  }
+
+  if change.value is none and fittings.run_from(change.at, change.at + 1).value is none {
+    fail BadRow { message: "there's already no lamp at that moment" }
+  }
+
+  fittings.set_from(change.at, change.value)
 }

@@ -1,4 +1,4 @@
-import ./samples { hour, london, steady, utc }
+import ./samples { hour, london, steady, undimmed, utc }
 
 fn zone_mistake(text: Str) -> Text {
   _ = read_zone(text) catch mistake { return "{mistake}" }
@@ -119,9 +119,12 @@ test "mistakes in a schedule" {
     == `the schedule "a" has windows that overlap, on line 3`
 }
 
+fn just_night() -> Map<Text, Schedule> {
+  read_schedules("schedule,from,to,percent\nnight,23:00,05:00,50")
+}
+
 fn lamps_of(rows: Str) -> Map<Text, Lamp> {
-  schedules = read_schedules("schedule,from,to,percent\nnight,23:00,05:00,50")
-  read_lamps("lamp,latitude,longitude,watts,schedule\n{rows}", schedules)
+  read_lamps("lamp,latitude,longitude,watts,schedule\n{rows}", just_night())
 }
 
 fn lamp_mistake(rows: Str) -> Text {
@@ -320,4 +323,95 @@ test "a line of spaces, or two ignored columns with one name, isn't a mistake" {
     "lamp,start,end,note,Note\n{row},fuse,storm\n",
   )
   expect outages_of(text) == [Outage { start: 60, end: 120 }]
+}
+
+// The lamp a has 70 watts at first, and b is yet to be installed.
+fn refitted(rows: Str, clocks: Clocks = london()) -> Map<Text, Lamp> {
+  var lamps = lamps_of("a,0,0,70,\nb,0,0,none,")
+  read_refits("lamp,at,watts,schedule\n{rows}", clocks, just_night(), edit lamps)
+  lamps
+}
+
+fn refit_mistake(rows: Str) -> Text {
+  _ = refitted(rows) catch mistake { return "{mistake}" }
+  "accepted"
+}
+
+test "each lamp gets its own refits, whatever order the rows are in" {
+  var rows = [
+    "a,2026-07-01 12:00,none,",
+    "a,2026-10-25 01:30+01:00,0,",
+    "a,2026-10-25 01:30Z,24.5,night",
+    "b,2026-07-01T11:00:00.000Z,36,",
+  ]
+  for at in 1..rows.size { rows.swap(at, each(0..at + 1)) }
+  lamps = refitted(rows.join("\n"))
+
+  dimmed = Fitting { watts: 24.5, schedule: just_night()["night"], schedule_name: "night" }
+  var a = steady(70), b = Fittings.constant(none)
+  a.set_from(utc("2026-07-01T11:00"), none)
+  a.set_from(utc("2026-10-25T00:30"), undimmed(0))
+  a.set_from(utc("2026-10-25T01:30"), dimmed)
+  b.set_from(utc("2026-07-01T11:00"), undimmed(36))
+  expect lamps["a"].fittings == a and lamps["b"].fittings == b
+}
+
+test "a refit outside the zone's dates is read by its first or last offset" {
+  zone = read_zone("from,offset\n2026-10-25,+01:00\n2026-10-25T01:00Z,Z\n2026-10-26,unknown")
+  lamps = refitted("a,2026-01-01 12:00,1,\na,2027-06-30 24:00,2,", zone.clocks)
+  expect lamps["a"].fittings.changes.map(change => change.at)
+    == [utc("2026-01-01T11:00"), utc("2027-07-01T00:00")]
+}
+
+table BadRefit     | row: Str                        | message: Str {
+  unknown_lamp     | "A,2026-07-01 12:00,24,"        | `--lamps has no lamp "A"`
+  unknown_schedule | "a,2026-07-01 12:00,24,Night"   | `--schedules has no schedule "Night"`
+  no_watts         | "a,2026-07-01 12:00,,"          | "watts: is empty, but must be a number with at most 3 decimal places"
+  negative_watts   | "a,2026-07-01 12:00,-1,"        | "watts: can't be negative"
+  upper_case_none  | "a,2026-07-01 12:00,NONE,"      | "watts: must be a number with at most 3 decimal places"
+  dimmed_none      | "a,2026-07-01 12:00,none,night" | `schedule: must be empty when the watts are none, but is "night"`
+  no_time          | "a,,24,"                        | `at: must be like 2026-03-29T22:30, but is ""`
+  date_alone       | "a,2026-07-01,24,"              | `at: must be like 2026-03-29T22:30, but is "2026-07-01"`
+  skipped          | "a,2026-03-29 01:30,24,"        | "at: 2026-03-29 01:30 never happened, since the clocks skipped it"
+  repeated         | "a,2026-10-25 01:30,24,"        | "at: 2026-10-25 01:30 happened more than once, since the clocks went back, so add its UTC offset"
+  fraction         | "a,2026-07-01 12:00:00.5,24,"   | `at: must be a whole second, but is "2026-07-01 12:00:00.5"`
+  never_installed  | "b,2026-07-01 12:00,none,"      | "there's already no lamp at that moment"
+}
+
+test "mistakes in a refit" {
+  bad = each(BadRefit.all)
+  expect refit_mistake(bad.row) == "{bad.message}, on line 2"
+}
+
+test "of two refits at one moment, however it's written, the lower is refused" {
+  (at, watts) = (each("2026-07-01 24:00", "2026-07-01T23:00Z"), each("24", "none"))
+  expect refit_mistake("a,2026-07-02 00:00,{watts},\nb,{at},1,\n\na,{at},{watts},")
+    == "the lamp has another refit at the same moment, on line 5"
+}
+
+type Minute = Int where 0 <= it < 10
+type SomeRefits = List<(Bool, Minute, Bool)> where it.size <= 6
+
+// Each row says whether it's for the lamp a, its minute, and whether there's a lamp after it.
+test "refits are accepted just when none clashes, and a row that clashes is named" (
+  rows: SomeRefits,
+) {
+  var text = "", mistakes = List<Text>()
+  for index, (is_a, minute, stays) in rows {
+    text.add(
+      "{if is_a { "a" } else { "b" }},2026-01-01 00:0{minute},{if stays { "1" } else { "none" }},\n"
+    )
+    earlier = rows.filter(row => row.0 == is_a and row.1 < minute)
+    if rows[..index].any(row => row.0 == is_a and row.1 == minute) {
+      mistakes.push("the lamp has another refit at the same moment, on line {index + 2}")
+    } else if not stays and not (earlier.max_by(row => row.1)?.2 else is_a) {
+      mistakes.push("there's already no lamp at that moment, on line {index + 2}")
+    }
+  }
+
+  expect if mistakes.is_empty() {
+    refit_mistake(text) == "accepted"
+  } else {
+    mistakes.has(refit_mistake(text))
+  }
 }
