@@ -1,30 +1,30 @@
 # lamp-hours
 
 Estimates the burn hours and kilowatt-hours of unmetered streetlamps for each local calendar day,
-from dusk and dawn, dimming schedules and outages. It prints them as CSV.
+from dusk and dawn, dimming schedules, outages and refits. It prints them as CSV.
 
     stet build -o tmp/lamp-hours
     tmp/lamp-hours --lamps example/lamps.csv --zone example/zone.csv \
       --schedules example/schedules.csv --outages example/outages.csv \
-      --from 2026-10-24 --to 2026-10-26 --angle 6
+      --refits example/refits.csv --from 2026-10-24 --to 2026-10-26 --angle 6
 
 ```
 lamp,date,dawn,dusk,burn_hours,kwh,note
 High St 1,2026-10-24,07:05:29,18:23:02,12.7075,0.679525,
-High St 1,2026-10-25,06:07:07,17:21:09,13.7661,0.718627,25-hour day
-High St 1,2026-10-26,06:08:47,17:19:17,12.8250,0.687750,
-High St 1,total,,,39.2986,2.085902,
+High St 1,2026-10-25,06:07:07,17:21:09,13.7661,0.435842,25-hour day and refitted
+High St 1,2026-10-26,06:08:47,17:19:17,12.8250,0.235800,
+High St 1,total,,,39.2986,1.351167,
 Mill Lane 2,2026-10-24,07:05:30,18:23:03,8.7075,0.317823,
 Mill Lane 2,2026-10-25,06:07:10,17:21:10,12.2666,0.447733,25-hour day
-Mill Lane 2,2026-10-26,06:08:48,17:19:18,12.8250,0.468112,
-Mill Lane 2,total,,,33.7991,1.233668,
-,total,,,73.0977,3.319570,all lamps
+Mill Lane 2,2026-10-26,06:08:48,17:19:18,6.1466,0.224353,removed
+Mill Lane 2,total,,,27.1207,0.989909,
+,total,,,66.4193,2.341076,all lamps
 ```
 
 The period includes both `--from` and `--to`. A lamp is on while the center of the sun is more than
 `--angle` degrees below the horizon: 0.833 is sunset, and 6 is the end of civil twilight. The sun's
-position comes from the formulas of NOAA's solar calculator. `--schedules` and `--outages` may be
-left out.
+position comes from the formulas of NOAA's solar calculator. `--schedules`, `--outages` and
+`--refits` may be left out.
 
 A mistake in an option or a file exits with 2 before anything is printed, and the message says where
 it is. Output that can't be written exits with 3.
@@ -37,6 +37,8 @@ have lost whole rows, or end in what reads as a lamp with no schedule or an outa
 
 **`--lamps`: `lamp,latitude,longitude,watts,schedule`.** Each lamp has its own name. North and east
 are positive, in degrees. Watts may have three decimals. A lamp with an empty `schedule` isn't dimmed.
+This is what a lamp had before its first refit. For one that's yet to be installed, write `none`, in
+lower case, as the watts, and no schedule. A lamp of 0 watts is still a lamp, and has burn hours.
 
 **`--zone`: `from,offset`.** It says which dates it's good for, and a period with any other day is
 refused. This one covers all of 2026:
@@ -63,6 +65,7 @@ covers every period.
 `23:00` to `05:00`, in which a lamp draws that whole percentage of its watts. At other times it draws
 all of them, and at 0 it's off. A whole day is `00:00` to `24:00`. A schedule may have many windows,
 which mustn't overlap. A schedule that no lamp uses is refused, since its name may be mistyped.
+One that any refit names counts as used, whatever its date.
 
 **`--outages`: `lamp,start,end`.** Times are local, as in `2026-10-24 20:00`, with seconds if you have
 them, unless they end in `Z` or an offset. A local time that the clocks repeated or skipped is
@@ -70,10 +73,24 @@ refused, so give it its offset, as in `2026-10-25 01:30+01:00`. An empty `end` m
 still out. Outages may overlap, and be in any order. They may begin or end outside the zone file's
 dates, where a local time is read by its first or last offset.
 
+**`--refits`: `lamp,at,watts,schedule`.** From the moment `at` until its next refit, the lamp has
+those watts and that schedule, which are written as in the lamps' file. So an empty `schedule` means
+no dimming, and `none` removes the lamp. Its place never changes, and its outages carry on.
+
+    lamp,at,watts,schedule
+    High St 1,2026-10-25 11:30,24,night
+    Mill Lane 2,2026-10-26 09:00,none,
+
+`at` is written as an outage's start is, but can't have a fraction of a second. Rows may be in any
+order. Refits before the period count, and those after it are checked but change nothing. A refit may
+repeat what the lamp has. Two refits of one lamp at the same moment are refused, and so is `none`
+when there's already no lamp.
+
 ## The report
 A day runs from local midnight to midnight, so it has the end of one night and the start of the next.
-Burn hours are the time that the lamp was lit, dimmed or not. Each day's figures are rounded down, and
-totals are the sums of the printed figures. `dawn` and `dusk` are local times. The note says:
+Burn hours are the time that the lamp was lit, dimmed or not. Each day's figures are added up exactly
+over all that the lamp had that day, and rounded down once. Totals are the sums of the printed
+figures. `dawn` and `dusk` are local times, and are given even if there's no lamp. The note says:
 
 | Note | When |
 |-|-|
@@ -81,7 +98,13 @@ totals are the sums of the printed figures. `dawn` and `dusk` are local times. T
 | `never dark` | Dusk never comes, so nothing is charged. |
 | `dark all day` | Dawn never comes, so the lamp burns all day. |
 | `no dusk`, `no dawn` | The day has only the other one, as when dusk slips past midnight. |
-| `the clocks skip this day` | The zone jumped over the whole date. |
+| `installed`, `removed`, `refitted` | A refit that day had no lamp before it, none after it, or one on both sides. |
+| `no lamp` | The day had no refit, and no lamp at any time. |
+| `the clocks skip this day` | The zone jumped over the whole date. Nothing else is noted. |
+
+Notes are joined by ` and `, as in `25-hour day and removed and installed`. The words for refits come
+last, once each, in the order that they first happened. A refit at 00:00 belongs to the day that
+begins.
 
 ## What's proved, and what's tested
 The proofs are about runs that don't crash, and they rely on the claims of Stet's own libraries.

@@ -6,7 +6,7 @@ import unicode
 import ./bill { Lamp, Period }
 import ./clocks { ClockTime, Clocks, Offset }
 import ./dimming { Percent, Schedule, Window }
-import ./fittings { Fitting, Fittings, Power, Watts }
+import ./fittings { Fitting, Fittings, Power, Watts, ever_has_schedule, schedule_names }
 import ./outages { Outage, is_unpowered }
 import ./sun { Latitude, Longitude, Place }
 import ./timeline { Change, Timeline }
@@ -442,7 +442,7 @@ spec fn LampRow.stands_for(self, lamp: Lamp, schedules: Map<Text, Schedule>) -> 
     and lamp.outages.is_empty()
 }
 
-// Returns the lamps by name, in the file's order, with no outages yet.
+// Returns the lamps by name, in the file's order, with no outages or refits yet.
 pub fn read_lamps(text: Str, schedules: Map<Text, Schedule>) -> Map<Text, Lamp> {
   claim if succeeds { has_decoded<LampRow>(rows_in(text)) }
   claim if succeeds { result.size == decode_row<LampRow>.calls.size }
@@ -485,20 +485,21 @@ fn find_schedule(schedules: Map<Text, Schedule>, name: Str) -> Schedule {
   schedules.get(name) else fail BadRow { message: "--schedules has no schedule \"{name}\"" }
 }
 
-// Returns the name of the first schedule that no lamp uses, which is most likely mistyped.
+// Returns the name of the first schedule that no lamp ever uses, which is most likely mistyped.
 pub fn first_unused(schedules: Map<Text, Schedule>, lamps: [Lamp]) -> Text? {
   claim (result is none) == every name, _ in schedules {
-    any lamp in lamps { lamp.fittings.first?.schedule_name == name }
+    any lamp in lamps { ever_has_schedule(lamp.fittings, name) }
   }
 
-  used = Set.of(lamps.filter_map(lamp => lamp.fittings.first?.schedule_name))
+  used = Set.of(lamps.flat_map(lamp => schedule_names(lamp.fittings)))
   schedules.keys().first_where(name => not used.has(name))
 }
 
-// Whether each window that was read is under a schedule that some lamp's row names.
+// Whether each window that was read is under a schedule that the row of some lamp or refit names.
 pub spec fn uses_every_window() -> Bool {
   every decode_row<WindowRow> returned window {
-    any decode_row<LampRow> returned lamp { lamp.schedule == window.schedule }
+    (any decode_row<LampRow> returned lamp { lamp.schedule == window.schedule })
+      or (any decode_row<RefitRow> returned refit { refit.schedule == window.schedule })
   }
 }
 

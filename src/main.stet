@@ -16,6 +16,7 @@ data Options {
   zone: cli.File,        // CSV of from,offset: its dates, the UTC offset and its changes
   schedules: cli.File?,  // CSV of schedule,from,to,percent
   outages: cli.File?,    // CSV of lamp,start,end
+  refits: cli.File?,     // CSV of lamp,at,watts,schedule
   from: time.Date,       // the first day, as YYYY-MM-DD
   to: time.Date,         // the last day, which is included
   angle: Depression,     // how far below the horizon the sun is at dusk and dawn, such as 6
@@ -50,6 +51,9 @@ fn run(options: Options) {
       and (if options.outages is some(file) {
         any inputs.read_outages(text, _, _) returned _ { was_read(file, text) }
       })
+      and (if options.refits is some(file) {
+        any inputs.read_refits(text, _, _, _) returned _ { was_read(file, text) }
+      })
   }
 
   // Each step gets what the earlier ones read.
@@ -66,12 +70,24 @@ fn run(options: Options) {
       and (last inputs.read_lamps returned found and identical(found, lamps))
   }
 
+  claim before inputs.read_refits(_, clocks, schedules, lamps) {
+    (last inputs.read_zone returned zone and zone.clocks == clocks)
+      and (any inputs.read_lamps(_, given) returned _ { identical(given, schedules) })
+      and if options.outages is none {
+        last inputs.read_lamps returned found and identical(lamps, found)
+      } else {
+        any inputs.read_outages(_, _, found) returned _ { identical(lamps, found) }
+      }
+  }
+
   claim before report.write(lamps, clocks, angle, period, _) {
     (last inputs.read_zone returned zone and zone.clocks == clocks)
       and identical(angle, options.angle)
       and period.first == options.from.day_number()
       and period.last == options.to.day_number()
-      and if options.outages is none {
+      and if options.refits is not none {
+        any inputs.read_refits(_, _, _, found) returned _ { identical(lamps, found.values()) }
+      } else if options.outages is none {
         last inputs.read_lamps returned found and identical(lamps, found.values())
       } else {
         any inputs.read_outages(_, _, found) returned _ { identical(lamps, found.values()) }
@@ -83,7 +99,7 @@ fn run(options: Options) {
     every day in period.first..=period.last { inputs.zone_file_covers(day) }
   }
 
-  // No dimming window is lost under a name that no lamp has.
+  // No dimming window is lost under a name that no lamp ever has.
   claim before io.with_stdout(_) { inputs.uses_every_window() }
 
   claim if succeeds { report.write returned _ and report.write.calls.size == 1 }
@@ -101,10 +117,16 @@ fn run(options: Options) {
     load(file, text => inputs.read_outages(text, zone.clocks, edit by_name))
   }
 
+  if options.refits is some(file) {
+    load(file, text => inputs.read_refits(text, zone.clocks, schedules, edit by_name))
+  }
+
   lamps = by_name.values()
   period = Period { first: options.from.day_number(), last: options.to.day_number() }
   if not bill.can_count(lamps, period) {
-    fail Failure.bad_input("{options.lamps.text()}: the watts add up to more than can be counted")
+    others = if options.refits is some(file) { ", with those in {file.text()}" } else { "" }
+    too_many = "the watts add up to more than can be counted{others}"
+    fail Failure.bad_input("{options.lamps.text()}: {too_many}")
   }
 
   if zone.dates is some(dates) and not dates.cover(period) {

@@ -5,8 +5,10 @@ const lamps_csv: Str = embed "../example/lamps.csv"
 const zone_csv: Str = embed "../example/zone.csv"
 const schedules_csv: Str = embed "../example/schedules.csv"
 const outages_csv: Str = embed "../example/outages.csv"
+const refits_csv: Str = embed "../example/refits.csv"
 
 const files = "--lamps lamps.csv --zone zone.csv --schedules schedules.csv --outages outages.csv"
+const all_files = "{files} --refits refits.csv"
 const october = "--from 2026-10-24 --to 2026-10-26 --angle 6"
 
 fn with_tool(scene: fn()) {
@@ -18,6 +20,7 @@ fn with_tool(scene: fn()) {
       ("zone.csv", zone_csv),
       ("schedules.csv", schedules_csv),
       ("outages.csv", outages_csv),
+      ("refits.csv", refits_csv),
     ],
     scene,
   )
@@ -29,7 +32,7 @@ fn refusal(message: Str) -> CommandResult {
 
 // On the 25th, High St is dimmed for 7 hours and not 6. Mill Lane's two outages come to 4 hours on
 // the 24th, and 1.5 on the 25th.
-test "the example in the README" with scenarios {
+test "the example without its refits" with scenarios {
   expected = """
     lamp,date,dawn,dusk,burn_hours,kwh,note
     High St 1,2026-10-24,07:05:29,18:23:02,12.7075,0.679525,
@@ -44,6 +47,26 @@ test "the example in the README" with scenarios {
     """
   with_tool(() => {
     expect run_command("{files} {october}") == CommandResult { stdout: "{expected}\n" }
+  })
+}
+
+// High St's 25th is 7:07:07 at 70 W until dawn, and 6:38:51 at 24 W from dusk. Mill Lane's 26th
+// ends at dawn.
+test "the example in the README" with scenarios {
+  expected = """
+    lamp,date,dawn,dusk,burn_hours,kwh,note
+    High St 1,2026-10-24,07:05:29,18:23:02,12.7075,0.679525,
+    High St 1,2026-10-25,06:07:07,17:21:09,13.7661,0.435842,25-hour day and refitted
+    High St 1,2026-10-26,06:08:47,17:19:17,12.8250,0.235800,
+    High St 1,total,,,39.2986,1.351167,
+    Mill Lane 2,2026-10-24,07:05:30,18:23:03,8.7075,0.317823,
+    Mill Lane 2,2026-10-25,06:07:10,17:21:10,12.2666,0.447733,25-hour day
+    Mill Lane 2,2026-10-26,06:08:48,17:19:18,6.1466,0.224353,removed
+    Mill Lane 2,total,,,27.1207,0.989909,
+    ,total,,,66.4193,2.341076,all lamps
+    """
+  with_tool(() => {
+    expect run_command("{all_files} {october}") == CommandResult { stdout: "{expected}\n" }
   })
 }
 
@@ -91,12 +114,13 @@ table ExampleFile | path: Str       | contents: Str {
   zone            | "zone.csv"      | zone_csv
   schedules       | "schedules.csv" | schedules_csv
   outages         | "outages.csv"   | outages_csv
+  refits          | "refits.csv"    | refits_csv
 }
 
 fn expect_whole_report_or_none(file: ExampleFile, contents: [u8]) {
   with_tool(() => {
     write_file(file.path, contents)
-    outcome = run_command("{files} {october}")
+    outcome = run_command("{all_files} {october}")
     if outcome.exit_code == 0 {
       expect outcome.stdout.ends_with(",all lamps\n") and outcome.stderr == ""
     } else {
@@ -135,9 +159,9 @@ fn ExampleFile.rows(self) -> List<List<Text>> {
 // Expects the example's report when one of its files has these rows in place of its own.
 fn expect_same_report(file: ExampleFile, rows: [List<Text>]) {
   with_tool(() => {
-    expected = run_command("{files} {october}").stdout
+    expected = run_command("{all_files} {october}").stdout
     write_file(file.path, rows.map(row => row.join(",")).join("\n"))
-    expect run_command("{files} {october}") == CommandResult { stdout: expected }
+    expect run_command("{all_files} {october}") == CommandResult { stdout: expected }
   })
 }
 
@@ -186,7 +210,7 @@ test "a needed column that's there twice, or a row of the wrong width, is refuse
 
   with_tool(() => {
     write_file(file.path, rows.map(row => row.join(",")).join("\n"))
-    outcome = run_command("{files} {october}")
+    outcome = run_command("{all_files} {october}")
     expect outcome.exit_code == 2 and outcome.stdout == ""
   })
 }
@@ -348,5 +372,175 @@ test "a report is printed just when the lamps and the windows name the same sche
     } else {
       expect outcome.exit_code == 0 and outcome.stdout.ends_with(",all lamps\n")
     }
+  })
+}
+
+// Bills lamps in London, each of which is given as a name and then its watts and schedule.
+fn bill_refits(
+  lamps: [(Str, Str)],
+  schedules: Str,
+  refits: [Str],
+  from: Str,
+  to: Str,
+  outages: Str = "",
+) -> CommandResult {
+  rows = lamps.map(((name, fitting)) => "{name},51.5074,-0.1278,{fitting}")
+  write_file("lamps.csv", "lamp,latitude,longitude,watts,schedule\n{rows.join("\n")}\n")
+  write_file("zone.csv", "from,offset\n{zone_for_2026}\n")
+  write_file("schedules.csv", "schedule,from,to,percent\n{schedules}\n")
+  write_file("outages.csv", "lamp,start,end\n{outages}\n")
+  write_file("refits.csv", "lamp,at,watts,schedule\n{refits.join("\n")}\n")
+  run_command("{all_files} --from {from} --to {to} --angle 6")
+}
+
+fn report_of(rows: Str) -> CommandResult {
+  CommandResult { stdout: "lamp,date,dawn,dusk,burn_hours,kwh,note\n{rows}\n" }
+}
+
+const night_and_part = "{night}\npart,00:00,05:00,0"
+
+test "a refit changes the watts and the schedule from its moment on" with scenarios {
+  lamps: List<(Str, Str)> = [("A", "70,night")]
+  refits: List<Str> = ["A,2026-12-15 11:30,24,part"]
+  expected = """
+    A,2026-12-14,07:18:39,16:31:34,14.7847,0.824930,
+    A,2026-12-15,07:19:28,16:31:44,14.7955,0.517017,refitted
+    A,2026-12-16,07:20:14,16:31:57,9.8047,0.235313,
+    A,total,,,39.3849,1.577260,
+    ,total,,,39.3849,1.577260,all lamps
+    """
+  with_tool(() => {
+    expect bill_refits(lamps, night_and_part, refits, "2026-12-14", "2026-12-16")
+      == report_of(expected)
+  })
+}
+
+test "lamps are installed and removed" with scenarios {
+  lamps: List<(Str, Str)> = [("New", "none,"), ("Hit", "70,night")]
+  refits: List<Str> = [
+    "Hit,2026-12-04 14:00,36.5,",
+    "New,2026-12-02 20:00,24,night",
+    "Hit,2026-12-02 00:00,none,",
+  ]
+  expected = """
+    New,2026-12-01,07:04:42,16:34:02,0.0000,0.000000,no lamp
+    New,2026-12-02,07:05:59,16:33:32,4.0000,0.084000,installed
+    New,2026-12-03,07:07:13,16:33:06,14.5686,0.277646,
+    New,2026-12-04,07:08:26,16:32:43,14.5952,0.278286,
+    New,total,,,33.1638,0.639932,
+    Hit,2026-12-01,07:04:42,16:34:02,14.5111,0.805777,
+    Hit,2026-12-02,07:05:59,16:33:32,0.0000,0.000000,removed
+    Hit,2026-12-03,07:07:13,16:33:06,0.0000,0.000000,no lamp
+    Hit,2026-12-04,07:08:26,16:32:43,7.4547,0.272097,installed
+    Hit,total,,,21.9658,1.077874,
+    ,total,,,55.1296,1.717806,all lamps
+    """
+  with_tool(() => {
+    expect bill_refits(lamps, night, refits, "2026-12-01", "2026-12-04") == report_of(expected)
+  })
+}
+
+test "a refit may be in either of the repeated hours, and an outage carries on through it"
+    with scenarios {
+  lamps: List<(Str, Str)> = [("A", "70,night"), ("B", "70,night")]
+  refits: List<Str> = ["A,2026-10-25 01:30+01:00,24,", "B,2026-10-25 01:30+00:00,24,"]
+  expected = """
+    A,2026-10-25,06:07:07,17:21:09,13.7661,0.346886,25-hour day and refitted
+    A,total,,,13.7661,0.346886,
+    B,2026-10-25,06:07:07,17:21:09,10.2661,0.251886,25-hour day and refitted
+    B,total,,,10.2661,0.251886,
+    ,total,,,24.0322,0.598772,all lamps
+    """
+  with_tool(() => {
+    expect bill_refits(
+      lamps,
+      night,
+      refits,
+      "2026-10-25",
+      "2026-10-25",
+      "B,2026-10-25 00:30,2026-10-25 03:00",
+    ) == report_of(expected)
+  })
+}
+
+test "refits may be before or after the period, or repeat what the lamp has" with scenarios {
+  lamps: List<(Str, Str)> = [("A", "150,"), ("B", "70,night"), ("C", "70,night")]
+  refits: List<Str> = [
+    "A,2027-02-01 12:00,24,part",
+    "A,2025-06-01 12:00,70,night",
+    "B,2026-12-01 02:00:01,70,night",
+    "B,2026-12-01 20:00:03,70,night",
+    "C,2026-12-01 21:00,24,",
+    "C,2026-12-01 18:00,none,",
+  ]
+  expected = """
+    A,2026-12-01,07:04:42,16:34:02,14.5111,0.805777,
+    A,total,,,14.5111,0.805777,
+    B,2026-12-01,07:04:42,16:34:02,14.5111,0.805777,refitted
+    B,total,,,14.5111,0.805777,
+    C,2026-12-01,07:04:42,16:34:02,11.5111,0.492777,removed and installed
+    C,total,,,11.5111,0.492777,
+    ,total,,,40.5333,2.104331,all lamps
+    """
+  with_tool(() => {
+    expect bill_refits(lamps, night_and_part, refits, "2026-12-01", "2026-12-01")
+      == report_of(expected)
+  })
+}
+
+test "a lamp that became 24 W on 15 December owes 16.472049 kWh for the month" with scenarios {
+  with_tool(() => {
+    refit = "A,2026-12-15 11:30,24,night"
+    expect bill_refits([("A", "70,night")], night, [refit], "2026-12-01", "2026-12-31").stdout
+      .ends_with(",16.472049,all lamps\n")
+  })
+}
+
+test "a mistake in the refits is named with its line, even after the period" with scenarios {
+  (rows, message) = each(
+    (
+      "A,2026-06-01 12:00,24,\nA,2026-06-01T11:00Z,36,",
+      "the lamp has another refit at the same moment, on line 3",
+    ),
+    (
+      "A,2026-10-25 01:30,24,",
+      "at: 2026-10-25 01:30 happened more than once, since the clocks went back, so add its UTC offset, on line 2",
+    ),
+    (
+      "A,2026-12-20 12:00,none,\nA,2026-12-10 12:00,none,",
+      "there's already no lamp at that moment, on line 2",
+    ),
+    ("A,2026-12-01 12:00,24,\na,2026-12-20 12:00,none,", `--lamps has no lamp "a", on line 3`),
+  )
+  with_tool(() => {
+    expect bill_refits([("A", "70,")], "", [rows], "2026-12-01", "2026-12-01")
+      == refusal("refits.csv: {message}")
+  })
+}
+
+test "a schedule that neither a lamp nor a refit names is refused" with scenarios {
+  with_tool(() => {
+    expect bill_refits(
+      [("A", "none,")],
+      night_and_part,
+      ["A,2030-01-01 12:00,24,night"],
+      "2026-12-01",
+      "2026-12-01",
+    ) == refusal(`schedules.csv: no lamp uses the schedule "part"`)
+  })
+}
+
+test "a refit's watts count toward the limit" with scenarios {
+  with_tool(() => {
+    expect bill_refits(
+      [("A", "70,")],
+      "",
+      ["A,2030-01-01 12:00,9000000000000000,"],
+      "2026-12-01",
+      "2026-12-01",
+    )
+      == refusal(
+        "lamps.csv: the watts add up to more than can be counted, with those in refits.csv"
+      )
   })
 }
