@@ -164,6 +164,6 @@ about daylight needs each solar noon and midnight to be within half an hour of i
 checked on every call, and tested for the years 0 to 9999.
 
 **The built program.** test/model.py compares it with a second-by-second model on real clock
-changes. Each run has four lamps, which differ in place, watts, schedule and outages. It's skipped
-on a machine with no time zone database. test/large.sh bills 5,000 lamps for a year, which takes
-about five seconds.
+changes. Each run has six lamps, which differ in place, watts, schedule, outages and refits. It's
+skipped on a machine with no time zone database. test/large.sh bills 5,000 lamps for a year, with
+100,000 outages and as many refits, which takes under ten seconds.

@@ -5,8 +5,8 @@ The model takes local time from Python's time zone database, and the sun from th
 Almanac's formulas, so it shares nothing with the program. The dusks and dawns that the program
 prints have to be right to a fiftieth of a degree. Given those, every figure has to be exact.
 
-Each run bills several lamps, so that one lamp can't be given another's place, watts, schedule or
-outages unnoticed.
+Each run bills several lamps, so that one lamp can't be given another's place, watts, schedule,
+outages or refits unnoticed.
 """
 import csv
 import io
@@ -45,7 +45,8 @@ SCHEDULES = {
 }
 
 # An outage is a start and an end in milliseconds, and its end is None if the lamp is still out.
-Lamp = namedtuple("Lamp", "name latitude longitude watts schedule outages")
+# `refits` has the watts and the schedule that the lamp gets at certain seconds.
+Lamp = namedtuple("Lamp", "name latitude longitude watts schedule outages refits", defaults=[{}])
 
 
 def elevation(latitude, longitude, second):
@@ -90,6 +91,16 @@ def random_outages(rng, start, end):
     return outages
 
 
+def random_refits(rng, watts, start, end):
+    """Returns refits of which half are on the hour, as midnights and most clock changes are."""
+    refits = {}
+    moments = rng.sample(range(start, end), 8) + rng.sample(range(start, end, 3600), 8)
+    for second in sorted(set(moments)):
+        watts = rng.choice(["0", "24", "36.501"] + ([] if watts == "none" else ["none"] * 2))
+        refits[second] = (watts, "" if watts == "none" else rng.choice(list(SCHEDULES)))
+    return refits
+
+
 def make_lamps(rng, latitude, longitude, start, end):
     """Returns lamps of which some share a place or a schedule. Their names are alike, and unsorted."""
     far_east = (longitude + 280) % 360 - 180  # Dawn there is around the hour when the clocks change.
@@ -99,6 +110,10 @@ def make_lamps(rng, latitude, longitude, start, end):
         Lamp("A", latitude, longitude, "150", "Night", random_outages(rng, start, end) + [still_out]),
         Lamp("a", latitude, far_east, "18.5", "", []),
         Lamp("a, 2", -latitude, far_east, "999.999", "night", random_outages(rng, start, end)),
+        Lamp("B", latitude, longitude, "70", "night", random_outages(rng, start, end),
+             random_refits(rng, "70", start, end)),
+        Lamp("new", latitude, far_east, "none", "", random_outages(rng, start, end),
+             random_refits(rng, "none", start + 2 * DAY, end)),
     ]
 
 
@@ -119,11 +134,15 @@ def write_town(rng, zone, lamps):
     windows = [[name, *window] for name in SCHEDULES for window in SCHEDULES[name]]
     outages = [[lamp.name, write_time(rng, a, zone), write_time(rng, b, zone)]
                for lamp in lamps for a, b in lamp.outages]
+    refits = [[lamp.name, write_time(rng, second * 1000, zone), *fitting]
+              for lamp in lamps for second, fitting in lamp.refits.items()]
+    rng.shuffle(refits)
     rng.shuffle(windows)
     rng.shuffle(outages)
     write_csv("schedules.csv", "schedule,from,to,percent", windows)
     write_csv("lamps.csv", "lamp,latitude,longitude,watts,schedule", [lamp[:5] for lamp in lamps])
     write_csv("outages.csv", "lamp,start,end", outages)
+    write_csv("refits.csv", "lamp,at,watts,schedule", refits)
 
 
 def level_at(windows, clock):
@@ -131,6 +150,26 @@ def level_at(windows, clock):
         if opens <= clock[:5] < closes or closes < opens and not closes <= clock[:5] < opens:
             return percent
     return 100
+
+
+def fitting_at(lamp, second):
+    past = [at for at in lamp.refits if at <= second]
+    return lamp.refits[max(past)] if past else (lamp.watts, lamp.schedule)
+
+
+def check_note(lamp, seconds, row):
+    """`seconds` has each second of the row's day."""
+    words = []
+    for second in seconds:
+        if second in lamp.refits:
+            before, after = fitting_at(lamp, second - 1)[0], fitting_at(lamp, second)[0]
+            words.append("installed" if before == "none" else "removed" if after == "none" else "refitted")
+    if seconds and not words and all(fitting_at(lamp, second)[0] == "none" for second in seconds):
+        words = ["no lamp"]
+
+    notes = row["note"].split(" and ")
+    others = [note for note in notes if note not in ("installed", "removed", "refitted", "no lamp")]
+    assert notes == others + list(dict.fromkeys(words)), row
 
 
 def check_days(lamp, angle, seconds, rows):
@@ -153,16 +192,17 @@ def check_days(lamp, angle, seconds, rows):
         if second % 60 == 0:
             below = depth(second)
             assert abs(below) <= TOLERANCE or (below > 0) == is_dark, (lamp.name, day, clock)
-        if is_dark and second not in out:
-            level = level_at(SCHEDULES[lamp.schedule], clock)
+        watts, schedule = fitting_at(lamp, second)
+        if is_dark and second not in out and watts != "none":
+            level = level_at(SCHEDULES[schedule], clock)
             burned[day] += level > 0
-            drawn[day] += level
+            drawn[day] += level * int(Decimal(watts) * 1000)
     assert not events, f"the sun isn't at the angle for {lamp.name} at {events}"
 
-    milliwatts = int(Decimal(lamp.watts) * 1000)
     for row in rows:
         assert Decimal(row["burn_hours"]) * 10**4 == burned[row["date"]] * 10**4 // 3600, row
-        assert Decimal(row["kwh"]) * 10**6 == drawn[row["date"]] * milliwatts // 360000, row
+        assert Decimal(row["kwh"]) * 10**6 == drawn[row["date"]] // 360000, row
+        check_note(lamp, [second for second, day, _ in seconds if day == row["date"]], row)
 
 
 def check_total(total, rows):
@@ -181,7 +221,7 @@ def check(zone_name, latitude, longitude, angle, middle_text):
     write_zone(zone, start, end)
     write_town(rng, zone, lamps)
     command = [os.environ["PROGRAM"], "--from", days[0], "--to", days[-1], "--angle", str(angle)]
-    for name in ("zone", "schedules", "lamps", "outages"):
+    for name in ("zone", "schedules", "lamps", "outages", "refits"):
         command += [f"--{name}", f"{name}.csv"]
     *rows, grand_total = csv.DictReader(io.StringIO(subprocess.check_output(command, text=True)))
     assert [(row["lamp"], row["date"]) for row in rows] == [
