@@ -497,10 +497,12 @@ pub fn first_unused(schedules: Map<Text, Schedule>, lamps: [Lamp]) -> Text? {
 
 // Whether each window that was read is under a schedule that the row of some lamp or refit names.
 pub spec fn uses_every_window() -> Bool {
-  every decode_row<WindowRow> returned window {
-    (any decode_row<LampRow> returned lamp { lamp.schedule == window.schedule })
-      or (any decode_row<RefitRow> returned refit { refit.schedule == window.schedule })
-  }
+  every decode_row<WindowRow> returned window { is_named_by_a_row(window.schedule) }
+}
+
+pub spec fn is_named_by_a_row(schedule: Text) -> Bool {
+  (any decode_row<LampRow> returned lamp { lamp.schedule == schedule })
+    or (any decode_row<RefitRow> returned refit { refit.schedule == schedule })
 }
 
 data OutageRow { lamp: Text, start: Text, end: Text }
@@ -642,19 +644,41 @@ pub fn read_refits(
 
   claim lamps.keys() == (old lamps).keys()
 
+  // Whether there's a lamp to remove may depend on a later row, so all the rows are read first. The
+  // sort is stable, so of two refits at one moment, it's the lower row that's refused.
+  refits = read_refit_rows(text, clocks, schedules, lamps)
+  add_refits(edit lamps, refits.sorted_by(refit => refit.change.at))
+}
+
+fn read_refit_rows(
+  text: Str,
+  clocks: Clocks,
+  schedules: Map<Text, Schedule>,
+  lamps: Map<Text, Lamp>,
+) -> List<Refit> {
+  claim if succeeds {
+    every decode_row<RefitRow> returned row {
+      any refit in result {
+        row.lamp == refit.lamp and row.stands_for(refit.change, clocks, schedules)
+      }
+    }
+  }
+
+  claim if succeeds {
+    every refit in result {
+      any decode_row<RefitRow> returned row {
+        row.lamp == refit.lamp and row.stands_for(refit.change, clocks, schedules)
+      }
+    }
+  }
+
   var refits = List<Refit>()
   each_row<RefitRow>(text, (row, line) => {
     if not lamps.has(row.lamp) { fail unlisted(row.lamp) }
     refits.push(Refit { lamp: row.lamp, change: read_refit(row, clocks, schedules), line })
   })
 
-  // The sort is stable, so of two refits at one moment, it's the lower row that's refused.
-  refits.sort_by(refit => refit.change.at)
-  for refit in refits {
-    add_refit(edit lamps[refit.lamp].fittings, refit.change) catch bad {
-      fail bad.on_line(refit.line)
-    }
-  }
+  refits
 }
 
 fn read_refit(row: RefitRow, clocks: Clocks, schedules: Map<Text, Schedule>) -> Change<Fitting?> {
@@ -665,7 +689,36 @@ fn read_refit(row: RefitRow, clocks: Clocks, schedules: Map<Text, Schedule>) -> 
   Change { at, value: fitting_of(read_watts(row.watts), row.schedule, schedules) }
 }
 
-// A lamp's refits have to be added in order of time.
+// The refits have to be in order of time.
+fn add_refits(edit lamps: Map<Text, Lamp>, refits: [Refit]) {
+  claim if succeeds { has_gained(lamps, old lamps, refits) }
+  claim lamps.keys() == (old lamps).keys()
+
+  for done, refit in refits {
+    invariant has_gained(lamps, old lamps, refits[..done])
+
+    add_refit(edit lamps[refit.lamp].fittings, refit.change) catch bad {
+      fail bad.on_line(refit.line)
+    }
+  }
+}
+
+// Whether each lamp is as it was, but for having its own refits from among these.
+spec fn has_gained(lamps: Map<Text, Lamp>, before: Map<Text, Lamp>, refits: [Refit]) -> Bool {
+  (every refit in refits {
+    lamps.get(refit.lamp) is some(lamp) and lamp.fittings.changes.has(refit.change)
+  })
+    and every name, lamp in lamps {
+      before.get(name) is some(was)
+        and identical(lamp, Lamp { ..was, fittings: lamp.fittings })
+        and lamp.fittings.first == was.fittings.first
+        and every change in lamp.fittings.changes {
+          was.fittings.changes.has(change)
+            or any refit in refits { refit.lamp == name and refit.change == change }
+        }
+    }
+}
+
 fn add_refit(edit fittings: Fittings, change: Change<Fitting?>) {
   claim if succeeds {
     fittings.changes == old fittings.changes + [change] and fittings.first == old fittings.first

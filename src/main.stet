@@ -6,6 +6,7 @@ import system
 import time
 import ./bill { Period }
 import ./dimming { Schedule }
+import ./fittings
 import ./inputs
 import ./report
 import ./sun { Depression }
@@ -138,6 +139,13 @@ fn run(options: Options) {
     fail Failure.bad_input("{file.text()}: no lamp uses the schedule \"{name}\"")
   }
 
+  prove every lamp in lamps {
+    every name: Text {
+      if fittings.ever_has_schedule(lamp.fittings, name) { inputs.is_named_by_a_row(name) }
+    }
+  }
+
+  prove every name, _ in schedules { inputs.is_named_by_a_row(name) }
   io.with_stdout(add => report.write(lamps, zone.clocks, options.angle, period, add)) catch e {
     fail Failure.write_failed("the output is incomplete: {e.text()}")
   }

@@ -164,6 +164,30 @@ pub proof fn draws_within_its_watts(meter: Meter, day: time.DayNumber, least: In
   claim if meter.measure(day) returns usage {
     least * usage.burn_seconds <= usage.drawn <= 100 * most * usage.burn_seconds
   }
+
+  spec seconds = seconds_around(day)
+  sum_scaled(
+    seconds,
+    least,
+    second => meter.burned_in(day, second),
+    second => least * meter.burned_in(day, second),
+  )
+  sum_scaled(
+    seconds,
+    100 * most,
+    second => meter.burned_in(day, second),
+    second => 100 * most * meter.burned_in(day, second),
+  )
+  sum_le(
+    seconds,
+    second => least * meter.burned_in(day, second),
+    second => meter.drawn_in(day, second),
+  )
+  sum_le(
+    seconds,
+    second => meter.drawn_in(day, second),
+    second => 100 * most * meter.burned_in(day, second),
+  )
 }
 
 // Seconds that each add the same amount can be added by one multiplication.
