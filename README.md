@@ -112,7 +112,7 @@ The proofs are about runs that don't crash, and they rely on the claims of Stet'
 **Reading the files.** These are proved:
 - Nothing of the report is printed until every file that was given has been read and accepted. Once
   its options are accepted, a run exits with 0 only if it wrote the report without an error.
-- No row is skipped unless it's blank. Each becomes its own lamp, window, outage, clock change, or
+- No row is skipped unless it's blank. Each becomes its own lamp, window, outage, refit, clock change, or
   opening or closing of the zone, with what that row says, and there are no others.
 - No day is billed unless it's on or after the zone file's opening date and before its closing date,
   or the file is one row with an empty `from`.
@@ -120,27 +120,33 @@ The proofs are about runs that don't crash, and they rely on the claims of Stet'
   widened to whole seconds, and no more. One that ends in an earlier second than it starts is
   refused, and times that each mean one moment are accepted if the end is in a later second or is
   empty.
+- A refit goes to the lamp that its row names and to no other, at the whole second that's written.
+  It changes nothing about that lamp but its watts and schedule, or whether it's there.
 - A time with an offset is the second at which clocks with that offset showed it. A local time is
   accepted if, and only if, the clocks showed it exactly once.
 - No schedule has two levels for one time.
-- A report is printed only if every dimming window is under a schedule that some lamp's row names.
+- A report is printed only if every dimming window is under a schedule that the row of some lamp or
+  refit names.
 
 These proofs leave out one step: matching a row's cells to the columns, trimming them, and reading
 their numbers. That's only tested. They also take rows as CSV defines them, where two stray quotes
 can join several lines into one row. Refusing such a row is only tested. So are reading the options,
-the order of the lamps, the other refusals and their messages, and that a run with no mistake is
-accepted.
+the order of the lamps, the other refusals (such as of refits that clash) and their messages, and
+that a run with no mistake is accepted.
 
 **Billing a lamp.** These are proved, for any lamp, zone, angle and period:
-- A second inside any of the lamp's outages costs nothing, and nor does one in daylight. Any other
-  second is charged at the level that its schedule gives for the time on the clock. So outages that
-  overlap are subtracted only once.
+- A second inside any of the lamp's outages costs nothing, and nor does one in daylight or while
+  there's no lamp. Any other second is charged once, at the watts that the lamp had then, and the
+  level that its schedule then gave for the time on the clock. So outages that overlap are
+  subtracted only once.
 - At each second of the period, daylight is what the solar formulas give for the lamp's own place
   and the given angle. It doesn't depend on where the period begins or ends.
 - The bill has each day of the period once. A day's figures are the sum over exactly the real
-  seconds at which the clocks showed that date, at the lamp's own watts, rounded down. So a repeated
-  hour counts twice, and a skipped hour never counts.
-- On no day does the lamp burn for longer than it had power.
+  seconds at which the clocks showed that date, rounded down once. So a repeated hour counts twice,
+  and a skipped hour never counts.
+- A refit changes no figure for a day that ended before it. One that repeats what the lamp already
+  has changes no figure at all.
+- On no day does the lamp burn for longer than it had power, and a day with no lamp costs nothing.
 - Its total is exactly the sum of its days.
 
 That the formulas match the real sun is only tested, and that includes how they use the place and

@@ -5,6 +5,7 @@ import ./fittings { Fittings, milliwatts_at, most_watts }
 import ./meter { Meter, Usage, seconds_around }
 import ./outages { Outage, is_unpowered }
 import ./sun
+import ./timeline
 
 pub type Hours = Decimal(4)
 pub type KilowattHours = Decimal(6)
@@ -163,4 +164,50 @@ proof fn same_levels(lamp: Lamp, clocks: Clocks, angle: sun.Depression, meter: M
   spec seconds = seconds_around(day.number)
   prove seconds.sum(second => meter.drawn_in(day.number, second))
     == seconds.sum(second => lamp.drawn_on(clocks, angle, day.number, second))
+}
+
+// Whether `other` is the same lamp, but without its refit at `index`.
+spec fn Lamp.is_refitted_from(self, other: Lamp, index: Int) -> Bool {
+  0 <= index < @fittings.changes.size
+    and identical(other, Lamp { ..self, fittings: other.fittings })
+    and other.fittings.first == @fittings.first
+    and other.fittings.changes == @fittings.changes.without(index)
+}
+
+// A refit changes no figure for a day that ended before it. One that repeats what the lamp already
+// has changes no figure for any day. `bill_follows_the_rules` shows that each billed day is owed.
+pub proof fn refit_leaves_day_alone(
+  lamp: Lamp,
+  other: Lamp,
+  index: Int,
+  clocks: Clocks,
+  angle: sun.Depression,
+  day: Day,
+) {
+  require lamp.is_refitted_from(other, index)
+  require lamp.fittings.changes[index].value == other.fittings.at(lamp.fittings.changes[index].at)
+    or every second: Int {
+      if clocks.day_at(second) == day.number { second < lamp.fittings.changes[index].at }
+    }
+
+  claim day.is_owed_for(lamp, clocks, angle) == day.is_owed_for(other, clocks, angle)
+
+  prove every second in seconds_around(day.number) {
+    lamp.level_on(clocks, angle, day.number, second)
+        == other.level_on(clocks, angle, day.number, second)
+      and lamp.drawn_on(clocks, angle, day.number, second)
+        == other.drawn_on(clocks, angle, day.number, second)
+  } by {
+    timeline.effect_of_change(lamp.fittings, other.fittings, index, second)
+  }
+}
+
+// Nothing is owed for a day with no lamp at any time.
+pub proof fn no_lamp_costs_nothing(lamp: Lamp, clocks: Clocks, angle: sun.Depression, day: Day) {
+  require day.is_owed_for(lamp, clocks, angle)
+  require every second: Int {
+    if clocks.day_at(second) == day.number { lamp.fittings.at(second) is none }
+  }
+
+  claim day.figures == Figures { hours: 0, energy: 0 }
 }

@@ -544,3 +544,34 @@ test "a refit's watts count toward the limit" with scenarios {
       )
   })
 }
+
+type SecondOfDay = Int where 0 <= it < 86_400
+type Refitting = repeats | brighter | removed
+
+// Each row's cells, without the note.
+fn figures_in(outcome: CommandResult) -> List<Text> {
+  expect outcome.exit_code == 0
+  outcome.stdout.lines().map(row => Text(row.cut_last(',').0))
+}
+
+test "a refit leaves earlier days and other lamps alone, and a repeat changes no figure" (
+  second: SecondOfDay,
+  kind: Refitting,
+) with scenarios {
+  lamps: List<(Str, Str)> = [("A", "70,night"), ("B", "70,night")]
+  clock = [second / 3600, second / 60 % 60, second % 60].map(part => part.zero_pad(2)).join(":")
+  fitting = match kind {
+    :repeats => "73.333,night"
+    :brighter => "150,"
+    :removed => "none,"
+  }
+
+  earlier = "A,2026-10-24 20:00:07,73.333,night"
+  refit = "A,2026-10-25 {clock}+01:00,{fitting}"
+  with_tool(() => {
+    before = figures_in(bill_refits(lamps, night, [earlier], "2026-10-24", "2026-10-26"))
+    after = figures_in(bill_refits(lamps, night, [refit, earlier], "2026-10-24", "2026-10-26"))
+    expect after[1] == before[1] and after[5..9] == before[5..9]
+    expect (after == before) == (kind is :repeats)
+  })
+}

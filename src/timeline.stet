@@ -64,3 +64,48 @@ pub fn Timeline.run_from(self, start: Int, limit: Int) -> Run<T> {
   until = if past == @changes.size { limit } else { min(@changes[past].at, limit) }
   Run { value, until }
 }
+
+// One change makes no difference before its second, and none at all if it repeats the value.
+pub proof fn effect_of_change<T: Copy + Owned + Equal>(
+  timeline: Timeline<T>,
+  without: Timeline<T>,
+  index: Int,
+  second: Int,
+) {
+  require 0 <= index < timeline.changes.size
+  require without.first == timeline.first and without.changes == timeline.changes.without(index)
+  claim if second < timeline.changes[index].at
+      or timeline.changes[index].value == without.at(timeline.changes[index].at) {
+    timeline.at(second) == without.at(second)
+  }
+
+  effect_in_list(timeline.first, timeline.changes, index, second)
+}
+
+proof fn effect_in_list<T: Copy + Owned + Equal>(
+  first: T,
+  changes: [Change<T>],
+  index: Int,
+  second: Int,
+) {
+  require 0 <= index < changes.size
+  require every j in 0..changes.size {
+    every i in 0..j { changes[i].at < changes[j].at }
+  }
+
+  claim value_after(first, changes.without(index), changes[index].at)
+    == value_after(first, changes[..index], changes[index].at)
+  claim if second < changes[index].at
+      or changes[index].value == value_after(first, changes[..index], changes[index].at) {
+    value_after(first, changes, second) == value_after(first, changes.without(index), second)
+  }
+
+  spec earlier = changes[..changes.size - 1]
+  if index < earlier.size {
+    effect_in_list(first, earlier, index, second)
+    prove changes.without(index)[..earlier.size - 1] == earlier.without(index)
+    prove earlier[..index] == changes[..index]
+  } else {
+    prove changes.without(index) == earlier
+  }
+}
