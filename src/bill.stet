@@ -160,10 +160,6 @@ proof fn same_levels(lamp: Lamp, clocks: Clocks, angle: sun.Depression, meter: M
   }
 
   claim day.is_owed_for(lamp, clocks, angle)
-
-  spec seconds = seconds_around(day.number)
-  prove seconds.sum(second => meter.drawn_in(day.number, second))
-    == seconds.sum(second => lamp.drawn_on(clocks, angle, day.number, second))
 }
 
 // Whether `other` is the same lamp, but without its refit at `index`.

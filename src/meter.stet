@@ -120,11 +120,9 @@ pub fn Meter.measure(self, day: time.DayNumber) -> Usage {
   (start, end) = around_day(day)
   var elapsed_seconds = 0, burn_seconds = 0, drawn = i128(0), now = start
   while now < end {
-    invariant start <= now <= end
     invariant elapsed_seconds == range_list(start, now).sum(second => @elapsed_in(day, second))
     invariant burn_seconds == range_list(start, now).sum(second => @burned_in(day, second))
     invariant drawn == range_list(start, now).sum(second => @drawn_in(day, second))
-    invariant 0 <= burn_seconds <= elapsed_seconds
 
     stretch = @stretch_from(now, end)
     proof steady_sum(start, now, stretch.until, second => @elapsed_in(day, second))
@@ -166,18 +164,6 @@ pub proof fn draws_within_its_watts(meter: Meter, day: time.DayNumber, least: In
   }
 
   spec seconds = seconds_around(day)
-  sum_scaled(
-    seconds,
-    least,
-    second => meter.burned_in(day, second),
-    second => least * meter.burned_in(day, second),
-  )
-  sum_scaled(
-    seconds,
-    100 * most,
-    second => meter.burned_in(day, second),
-    second => 100 * most * meter.burned_in(day, second),
-  )
   sum_le(
     seconds,
     second => least * meter.burned_in(day, second),

@@ -101,11 +101,5 @@ proof fn effect_in_list<T: Copy + Owned + Equal>(
   }
 
   spec earlier = changes[..changes.size - 1]
-  if index < earlier.size {
-    effect_in_list(first, earlier, index, second)
-    prove changes.without(index)[..earlier.size - 1] == earlier.without(index)
-    prove earlier[..index] == changes[..index]
-  } else {
-    prove changes.without(index) == earlier
-  }
+  if index < earlier.size { effect_in_list(first, earlier, index, second) }
 }
