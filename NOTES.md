@@ -9,7 +9,7 @@ There are none.
 3. A day is charged for the time that really passed on it. An hour that the clocks repeat counts twice, and one that they skip never counts.
 4. Each moment is charged at the dimming level that the local clock called for.
 5. A lamp is charged only from dusk to dawn, at its own place and the angle that we gave.
-6. The daily figures add up to the period's total, to the last digit.
+6. The daily figures add up to the period's total, to the last digit, however many decimals are printed.
 7. A mistake in a file stops the run before any figure is printed. Nothing is guessed or skipped.
 8. No day is billed unless the zone file covers it.
 9. A zone file's dates only decide whether a run is accepted. The same lamps and clock changes give the same figures.
@@ -17,6 +17,10 @@ There are none.
 11. Each moment is charged once, at the watts and schedule that the lamp had at that moment, and never while there's no lamp.
 12. A refit changes no figure for a day that ended before it, or for another lamp.
 13. A refit that repeats what the lamp already has changes no figure.
+14. Choosing fewer decimals never raises a lamp's total, and lowers it by less than one unit of the last printed place.
+15. A day's kWh is less than one unit of the last printed place from its figure at six decimals.
+16. `--decimals` changes nothing outside the `kwh` column.
+17. `--decimals 6` gives the same report as leaving it out.
 
 ## Other rules
 - Time is counted in whole seconds. An outage with a fraction of a second is widened to whole seconds, and leap seconds are ignored.
@@ -32,5 +36,6 @@ There are none.
 - Lamps are reported in the order of their file. A day with two dusks or dawns lists both, with a space between them.
 - A lamp may be anywhere, even at a pole.
 - `--angle` is from 0 to 90. A negative angle is refused, since it's most likely an elevation given by mistake. Nothing is added for refraction or height.
+- With fewer decimals, what's cut from a day's kWh is carried to the lamp's next day, and never to an earlier day or another lamp. That's the only way to round the lamp's total down and keep rules 6 and 12.
 - An option that's given twice is refused.
 - A run is refused if its lamps, burning without a break for the period and two days more, would pass some 9 trillion kWh, which is the most that a total can hold. Each lamp counts at the most watts that it ever has, even before or after the period.
