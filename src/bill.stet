@@ -10,6 +10,20 @@ import ./timeline
 pub type Hours = Decimal(4)
 pub type KilowattHours = Decimal(6)
 
+// How many decimals the kWh are printed with.
+pub type Decimals = Int where 0 <= it <= 6, "must be a whole number from 0 to 6"
+
+// One unit of the last printed place, in the units of `KilowattHours`.
+table last_place(decimals: Decimals) -> Int {
+  0 => 1_000_000
+  1 => 100_000
+  2 => 10_000
+  3 => 1000
+  4 => 100
+  5 => 10
+  6 => 1
+}
+
 pub data Lamp { name: Text, place: sun.Place, fittings: Fittings, outages: List<Outage> = [] }
 
 // Local calendar days, including both ends.
@@ -75,6 +89,47 @@ pub fn Bill.new(meter: Meter, period: Period) -> Bill {
 
   total = add_up(days.map(day => day.figures))
   Bill { days, total }
+}
+
+// Whether `shorter` is `exact` rounded down to that many decimals. Both are millionths of a kWh.
+spec fn is_rounded_down(shorter: Int, exact: Int, decimals: Decimals) -> Bool {
+  shorter.floor_mod(last_place(decimals)) == 0 and 0 <= exact - shorter < last_place(decimals)
+}
+
+spec fn energy_of(days: [Day]) -> Int { days.sum(day => day.figures.energy.units) }
+
+// Rounds the total's kWh down to that many decimals. Days that were each rounded down wouldn't add
+// up to it, so what's cut from one is carried to the next. Carrying only forward means that a refit
+// still can't change an earlier day.
+pub fn Bill.shortened(self, decimals: Decimals) -> Bill {
+  claim is_rounded_down(result.total.energy.units, @total.energy.units, decimals)
+  claim result.total.hours == @total.hours and result.days.size == @days.size
+  claim if decimals == 6 { result == self }
+
+  // The same goes for the days up to any date, so none depends on a later one, or pays for it.
+  claim every count in 0..=@days.size {
+    is_rounded_down(energy_of(result.days[..count]), energy_of(@days[..count]), decimals)
+  }
+
+  claim every index, day in result.days { day.is_shortened_from(@days[index], decimals) }
+
+  var days = List<Day>(), carried = KilowattHours.units(0)
+  for day in @days {
+    due = day.figures.energy + carried
+    carried = KilowattHours.units(due.units.floor_mod(last_place(decimals)))
+    days.push(Day { ..day, figures: Figures { ..day.figures, energy: due - carried } })
+  }
+
+  total = add_up(days.map(day => day.figures))
+  Bill { days, total }
+}
+
+// Only the kWh differ, by less than the last printed place, and a day that cost nothing still does.
+spec fn Day.is_shortened_from(self, exact: Day, decimals: Decimals) -> Bool {
+  self == Day { ..exact, figures: Figures { ..exact.figures, energy: @figures.energy } }
+    and @figures.energy.units.floor_mod(last_place(decimals)) == 0
+    and (@figures.energy.units - exact.figures.energy.units).abs() < last_place(decimals)
+    and if exact.figures.energy == 0 { @figures.energy == 0 }
 }
 
 pub fn Lamp.meter(self, clocks: Clocks, angle: sun.Depression, period: Period) -> Meter {

@@ -63,3 +63,30 @@ test "a day with a refit is rounded down once" {
   expect bill_for(polar, day("2026-01-01"), day("2026-01-01")).total
     == Figures { hours: 24, energy: 0.0012 }
 }
+
+fn bill_of(energies: [KilowattHours]) -> Bill {
+  days = List.filled_by(energies.size, number => {
+    Day {
+      number,
+      elapsed_seconds: 86_400,
+      figures: Figures { hours: 1.2345, energy: energies[number] },
+    }
+  })
+
+  Bill { days, total: add_up(days.map(billed => billed.figures)) }
+}
+
+test "what's cut from a day is carried forward, past any day that cost nothing" {
+  expect bill_of([0.6, 0.6, 0.6, 0, 0.6]).shortened(0) == bill_of([0, 1, 0, 0, 1])
+  expect bill_of([0.000999, 0.084, 0.000001]).shortened(3) == bill_of([0, 0.084, 0.001])
+}
+
+test "the days up to any date add up to what they did, rounded down" (millionths: List<u32>) {
+  decimals = each(0..=6)
+  exact = bill_of(millionths.map(units => KilowattHours.units(units)))
+  shorter = exact.shortened(decimals)
+  for count in 0..=millionths.size {
+    expect exact.days[..count].sum(billed => billed.figures.energy).round(decimals, :down)
+      == shorter.days[..count].sum(billed => billed.figures.energy)
+  }
+}
