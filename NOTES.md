@@ -37,5 +37,6 @@ There are none.
 - A lamp may be anywhere, even at a pole.
 - `--angle` is from 0 to 90. A negative angle is refused, since it's most likely an elevation given by mistake. Nothing is added for refraction or height.
 - With fewer decimals, what's cut from a day's kWh is carried to the lamp's next day, and never to an earlier day or another lamp. That's the only way to round the lamp's total down and keep rules 6 and 12.
+- `--decimals` may have a sign or leading zeros, as in `+3` or `03`, but no decimal point, so `3.0` is refused.
 - An option that's given twice is refused.
 - A run is refused if its lamps, burning without a break for the period and two days more, would pass some 9 trillion kWh, which is the most that a total can hold. Each lamp counts at the most watts that it ever has, even before or after the period.

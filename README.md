@@ -24,7 +24,8 @@ Mill Lane 2,total,,,27.1207,0.989909,
 The period includes both `--from` and `--to`. A lamp is on while the center of the sun is more than
 `--angle` degrees below the horizon: 0.833 is sunset, and 6 is the end of civil twilight. The sun's
 position comes from the formulas of NOAA's solar calculator. `--schedules`, `--outages` and
-`--refits` may be left out.
+`--refits` may be left out. So may `--decimals N`, which prints the kWh with N decimals, from 0 to 6,
+in place of six.
 
 A mistake in an option or a file exits with 2 before anything is printed, and the message says where
 it is. Output that can't be written exits with 3.
@@ -105,6 +106,13 @@ figures. `dawn` and `dusk` are local times, and are given even if there's no lam
 Notes are joined by ` and `, as in `25-hour day and removed and installed`. The words for refits come
 last, once each, in the order that they first happened. A refit at 00:00 belongs to the day that
 begins.
+
+**With `--decimals N`,** each figure in the `kwh` column has exactly N decimals, and no other column
+changes. A lamp's total is its six-decimal one, rounded down. What's cut from a day is carried to
+that lamp's next, so the days still add up to the total: four days of 0.6 kWh are `0`, `1`, `0` and
+`1` in whole kWh. So a day can be above or below its six-decimal figure, by less than one unit of the
+last printed place, and which it is can depend on `--from`. A day that cost nothing stays at 0. The
+last row is the sum of the lamps' printed totals.
 
 ## What's proved, and what's tested
 The proofs are about runs that don't crash, and they rely on the claims of Stet's own libraries.

@@ -1,4 +1,5 @@
 // Turns a lamp's usage into the figures that are printed: one pair for each day, and their total.
+import decimal
 import time
 import ./clocks { Clocks, around_day }
 import ./fittings { Fittings, milliwatts_at, most_watts }
@@ -46,6 +47,16 @@ fn figures_for(usage: Usage) -> Figures {
 }
 
 pub fn to_hours(seconds: Int) -> Hours { Hours.units((seconds * 10_000).floor_div(3600)) }
+
+// Writes kWh that have already been shortened, with exactly that many decimals.
+pub fn energy_text(energy: KilowattHours, decimals: Decimals) -> Text {
+  claim if decimals == 6 { result == "{energy}" }
+  claim every count: Int {
+    if energy.units == count * 10.pow(6 - decimals) { result == decimal.text(count, decimals) }
+  }
+
+  decimal.text(energy.units / last_place(decimals), decimals)
+}
 
 pub fn add_up(parts: [Figures]) -> Figures {
   claim result.hours.units == parts.sum(part => part.hours.units)

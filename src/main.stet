@@ -4,7 +4,7 @@ import cli
 import io
 import system
 import time
-import ./bill { Period }
+import ./bill { Decimals, Period }
 import ./dimming { Schedule }
 import ./fittings
 import ./inputs
@@ -13,18 +13,19 @@ import ./sun { Depression }
 
 // Prints each streetlamp's estimated burn hours and kWh for each local day, as CSV.
 data Options {
-  lamps: cli.File,       // CSV of lamp,latitude,longitude,watts,schedule
-  zone: cli.File,        // CSV of from,offset: its dates, the UTC offset and its changes
-  schedules: cli.File?,  // CSV of schedule,from,to,percent
-  outages: cli.File?,    // CSV of lamp,start,end
-  refits: cli.File?,     // CSV of lamp,at,watts,schedule
-  from: time.Date,       // the first day, as YYYY-MM-DD
-  to: time.Date,         // the last day, which is included
-  angle: Depression,     // how far below the horizon the sun is at dusk and dawn, such as 6
+  lamps: cli.File,         // CSV of lamp,latitude,longitude,watts,schedule
+  zone: cli.File,          // CSV of from,offset: its dates, the UTC offset and its changes
+  schedules: cli.File?,    // CSV of schedule,from,to,percent
+  outages: cli.File?,      // CSV of lamp,start,end
+  refits: cli.File?,       // CSV of lamp,at,watts,schedule
+  from: time.Date,         // the first day, as YYYY-MM-DD
+  to: time.Date,           // the last day, which is included
+  angle: Depression,       // how far below the horizon the sun is at dusk and dawn, such as 6
+  decimals: Decimals = 6,  // how many decimals the kWh have, from 0 to 6
 } where from <= to, "--to is before --from"
 
 Options is cli.Cli {
-  from as "--from DATE", to as "--to DATE", angle as "--angle DEGREES"
+  from as "--from DATE", to as "--to DATE", angle as "--angle DEGREES", decimals as "--decimals N"
 }
 
 // Each way that a run can fail holds the message for the user.
@@ -81,11 +82,12 @@ fn run(options: Options) {
       }
   }
 
-  claim before report.write(lamps, clocks, angle, period, _) {
+  claim before report.write(lamps, clocks, angle, period, decimals, _) {
     (last inputs.read_zone returned zone and zone.clocks == clocks)
       and identical(angle, options.angle)
       and period.first == options.from.day_number()
       and period.last == options.to.day_number()
+      and decimals == options.decimals
       and if options.refits is not none {
         any inputs.read_refits(_, _, _, found) returned _ { identical(lamps, found.values()) }
       } else if options.outages is none {
@@ -96,7 +98,7 @@ fn run(options: Options) {
   }
 
   // No day is billed unless the zone file covers it.
-  claim before report.write(_, _, _, period, _) {
+  claim before report.write(_, _, _, period, _, _) {
     every day in period.first..=period.last { inputs.zone_file_covers(day) }
   }
 
@@ -146,7 +148,9 @@ fn run(options: Options) {
   }
 
   prove every name, _ in schedules { inputs.is_named_by_a_row(name) }
-  io.with_stdout(add => report.write(lamps, zone.clocks, options.angle, period, add)) catch e {
+  io.with_stdout(add => {
+    report.write(lamps, zone.clocks, options.angle, period, options.decimals, add)
+  }) catch e {
     fail Failure.write_failed("the output is incomplete: {e.text()}")
   }
 }

@@ -1,7 +1,7 @@
 // Writes the report as CSV: each lamp's days and its total, and then the total of all the lamps.
 import csv
 import time
-import ./bill { Bill, Figures, Lamp, Period, add_up, to_hours }
+import ./bill { Bill, Decimals, Figures, Lamp, Period, add_up, energy_text, to_hours }
 import ./clocks { ClockTime, Clocks, around_day, seconds_per_day }
 import ./fittings { Fittings }
 import ./sun { Depression }
@@ -10,11 +10,11 @@ import ./timeline { Timeline }
 const header: List<Text> = ["lamp", "date", "dawn", "dusk", "burn_hours", "kwh", "note"]
 
 // Whether a row has this name, and these figures under their own headings.
-spec fn shows(cells: [Text], lamp: Str, figures: Figures) -> Bool {
+spec fn shows(cells: [Text], lamp: Str, figures: Figures, decimals: Decimals) -> Bool {
   cells.size == header.size
     and cells[0] == lamp
     and cells[4] == "{figures.hours}"
-    and cells[5] == "{figures.energy}"
+    and cells[5] == energy_text(figures.energy, decimals)
 }
 
 // Passes the report to `add` a lamp at a time, so that a large one needn't fit in memory.
@@ -23,22 +23,25 @@ pub fn write<E>(
   clocks: Clocks,
   angle: Depression,
   period: Period,
+  decimals: Decimals,
   add: fn([u8]) fails E,
 ) {
-  // Each lamp is billed once, in order, by the clocks, angle and period that were given.
-  claim before write_lamp(_, lamp, its_clocks, its_angle, its_period) {
+  // Each lamp is billed once, in order, by the clocks, angle, period and decimals that were given.
+  claim before write_lamp(_, lamp, its_clocks, its_angle, its_period, its_decimals) {
     lamps.get(write_lamp.calls.size) is some(next)
       and identical(lamp, next)
       and its_clocks == clocks
       and identical(its_angle, angle)
       and its_period == period
+      and its_decimals == decimals
   }
 
   claim if succeeds { write_lamp.calls.size == lamps.size }
 
   // The total of all the lamps comes last, and is the sum of the totals that were written for them.
-  claim before write_total_of_all(_, totals) {
-    totals.size == lamps.size
+  claim before write_total_of_all(_, totals, its_decimals) {
+    its_decimals == decimals
+      and totals.size == lamps.size
       and every index, total in totals { write_lamp.calls.get(index)?.result == total }
   }
 
@@ -60,11 +63,11 @@ pub fn write<E>(
   for done, lamp in lamps {
     invariant csv.Writer.write_row.calls.size == 1 + done * (period.last - period.first + 2)
 
-    totals.push(write_lamp(edit out, lamp, clocks, angle, period))
+    totals.push(write_lamp(edit out, lamp, clocks, angle, period, decimals))
     send(edit out, add)
   }
 
-  write_total_of_all(edit out, totals)
+  write_total_of_all(edit out, totals, decimals)
   send(edit out, add)
 }
 
@@ -77,52 +80,62 @@ fn write_lamp(
   clocks: Clocks,
   angle: Depression,
   period: Period,
+  decimals: Decimals,
 ) -> Figures {
-  claim result == Bill.new(lamp.meter(clocks, angle, period), period).total
+  claim result == Bill.new(lamp.meter(clocks, angle, period), period).shortened(decimals).total
   claim csv.Writer.write_row.calls.size == period.last - period.first + 2
   claim before csv.Writer.write_row(_, cells) {
-    owed = Bill.new(lamp.meter(clocks, angle, period), period)
+    owed = Bill.new(lamp.meter(clocks, angle, period), period).shortened(decimals)
     if owed.days.get(csv.Writer.write_row.calls.size) is some(day) {
-      shows(cells, lamp.name, day.figures) and cells[1] == "{time.Date.from_day_number(day.number)}"
+      shows(cells, lamp.name, day.figures, decimals)
+        and cells[1] == "{time.Date.from_day_number(day.number)}"
     } else {
-      shows(cells, lamp.name, owed.total) and cells[1] == "total"
+      shows(cells, lamp.name, owed.total, decimals) and cells[1] == "total"
     }
   }
 
   meter = lamp.meter(clocks, angle, period)
-  lamp_bill = Bill.new(meter, period)
+  lamp_bill = Bill.new(meter, period).shortened(decimals)
   for day in lamp_bill.days {
     sky = sky_on(day.number, clocks, meter.is_dark)
-    write_day(edit out, lamp.name, day, sky, lamp_remarks(day.number, clocks, lamp.fittings))
+    remarks = lamp_remarks(day.number, clocks, lamp.fittings)
+    write_day(edit out, lamp.name, day, decimals, sky, remarks)
   }
 
-  write_total(edit out, lamp.name, lamp_bill.total, note: "")
+  write_total(edit out, lamp.name, lamp_bill.total, decimals, note: "")
   lamp_bill.total
 }
 
-fn write_total_of_all(edit out: csv.Writer, totals: [Figures]) {
+fn write_total_of_all(edit out: csv.Writer, totals: [Figures], decimals: Decimals) {
   claim csv.Writer.write_row.calls.size == 1
   claim before csv.Writer.write_row(_, cells) {
-    shows(cells, "", add_up(totals)) and cells[1] == "total"
+    shows(cells, "", add_up(totals), decimals) and cells[1] == "total"
   }
 
-  write_total(edit out, "", add_up(totals), note: "all lamps")
+  write_total(edit out, "", add_up(totals), decimals, note: "all lamps")
 }
 
-fn write_day(edit out: csv.Writer, lamp: Str, day: bill.Day, sky: Sky, remarks: [Text]) {
+fn write_day(
+  edit out: csv.Writer,
+  lamp: Str,
+  day: bill.Day,
+  decimals: Decimals,
+  sky: Sky,
+  remarks: [Text],
+) {
   out.write_row([
     lamp,
     "{time.Date.from_day_number(day.number)}",
     sky.dawns.map(clock_text).join(" "),
     sky.dusks.map(clock_text).join(" "),
     "{day.figures.hours}",
-    "{day.figures.energy}",
+    energy_text(day.figures.energy, decimals),
     note_on(day.elapsed_seconds, sky, remarks),
   ])
 }
 
-fn write_total(edit out: csv.Writer, lamp: Str, total: Figures, note: Str) {
-  out.write_row([lamp, "total", "", "", "{total.hours}", "{total.energy}", note])
+fn write_total(edit out: csv.Writer, lamp: Str, total: Figures, decimals: Decimals, note: Str) {
+  out.write_row([lamp, "total", "", "", "{total.hours}", energy_text(total.energy, decimals), note])
 }
 
 fn clock_text(clock: ClockTime) -> Text {

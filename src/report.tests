@@ -14,6 +14,7 @@ fn report(lamps: [Lamp], first: Str, last: Str, clocks: Clocks = london()) -> Li
     clocks,
     6.0,
     Period { first: day(first), last: day(last) },
+    decimals: 6,
     part => output.extend(part),
   )
   (output.into_text() else panic("the report is text")).lines().map(line => Text(line))
