@@ -494,6 +494,14 @@ test "a lamp that became 24 W on 15 December owes 16.472049 kWh for the month" w
     refit = "A,2026-12-15 11:30,24,night"
     expect bill_refits([("A", "70,night")], night, [refit], "2026-12-01", "2026-12-31").stdout
       .ends_with(",16.472049,all lamps\n")
+    expect bill_refits(
+      [("A", "70,night")],
+      night,
+      [refit],
+      "2026-12-01",
+      "2026-12-31",
+      options: "--decimals 2",
+    ).stdout.ends_with(",16.47,all lamps\n")
   })
 }
 
@@ -683,5 +691,32 @@ test "any other number of decimals is refused, and so is giving it twice" with s
   )
   with_tool(() => {
     expect run_command("{files} {october} --decimals {wrong}") == refusal("{message} (see --help)")
+  })
+}
+
+// Each of the other days is some 0.8 kWh, so there's always something to carry.
+test "what's carried is never billed on a day with no power or no lamp" with scenarios {
+  lamps: List<(Str, Str)> = [("A", "70,night")]
+  (outage, removal) = ("A,2026-12-02 00:00,2026-12-03 00:00", "A,2026-12-05 00:00,none,")
+  with_tool(() => {
+    outcome =
+      bill_refits(lamps, night, [removal], "2026-12-01", "2026-12-05", outage, "--decimals 0")
+    column =
+      figures_in(outcome).map(row => Text(row.cut_last(',').1 else panic("a row has commas")))
+    expect column == ["kwh", "0", "0", "1", "1", "0", "2", "2"]
+  })
+}
+
+test "with fewer decimals, a refit still leaves earlier days and other lamps alone" (
+  watts: u8,
+  decimals: Decimals,
+) with scenarios {
+  lamps: List<(Str, Str)> = [("A", "70,night"), ("B", "70,night")]
+  (from, to, options) = ("2026-12-01", "2026-12-06", "--decimals {decimals}")
+  refit = "A,2026-12-04 00:00,{watts},"
+  with_tool(() => {
+    before = figures_in(bill_refits(lamps, night, [], from, to, options: options))
+    after = figures_in(bill_refits(lamps, night, [refit], from, to, options: options))
+    expect after[1..4] == before[1..4] and after[8..15] == before[8..15]
   })
 }

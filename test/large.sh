@@ -27,15 +27,20 @@ printf 'schedule,from,to,percent\nnight,23:00,05:00,50\n' > schedules.csv
 printf 'from,offset\n2026-01-01,Z\n2026-03-29T01:00Z,+01:00\n2026-10-25T01:00Z,Z\n2027-01-01,unknown\n' \
   > zone.csv
 
-"$PROGRAM" --lamps lamps.csv --zone zone.csv --schedules schedules.csv --outages outages.csv \
-  --refits refits.csv --from 2026-01-01 --to 2026-12-31 --angle 6 > report.csv
+bill_and_add_up() {
+  "$PROGRAM" --lamps lamps.csv --zone zone.csv --schedules schedules.csv --outages outages.csv \
+    --refits refits.csv --from 2026-01-01 --to 2026-12-31 --angle 6 "$@" > report.csv
 
-# Without their decimal points, the figures are whole numbers, which awk adds exactly.
-tr -d . < report.csv | awk -F, '
-  NR == 1 { next }
-  $2 != "total" { days++; hours += $5; kwh += $6; all_hours += $5; all_kwh += $6; next }
-  $1 == "" { hours = all_hours; kwh = all_kwh }
-  $5 + 0 != hours || $6 + 0 != kwh { print "the days do not add up to " $0; wrong = 1 }
-  { totals++; hours = kwh = 0 }
-  END { exit wrong || days != 5000 * 365 || totals != 5001 }
-'
+  # Without their decimal points, the figures are whole numbers, which awk adds exactly.
+  tr -d . < report.csv | awk -F, '
+    NR == 1 { next }
+    $2 != "total" { days++; hours += $5; kwh += $6; all_hours += $5; all_kwh += $6; next }
+    $1 == "" { hours = all_hours; kwh = all_kwh }
+    $5 + 0 != hours || $6 + 0 != kwh { print "the days do not add up to " $0; wrong = 1 }
+    { totals++; hours = kwh = 0 }
+    END { exit wrong || days != 5000 * 365 || totals != 5001 }
+  '
+}
+
+bill_and_add_up
+bill_and_add_up --decimals 2

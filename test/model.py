@@ -17,7 +17,7 @@ import subprocess
 import sys
 from collections import namedtuple
 from datetime import date, datetime, timedelta, timezone
-from decimal import Decimal
+from decimal import ROUND_DOWN, Decimal
 from zoneinfo import ZoneInfo, ZoneInfoNotFoundError
 
 DAY = 86400
@@ -210,6 +210,25 @@ def check_total(total, rows):
         assert Decimal(total[column]) == sum(Decimal(row[column]) for row in rows), total
 
 
+def read_report(command):
+    return list(csv.DictReader(io.StringIO(subprocess.check_output(command, text=True))))
+
+
+def check_decimals(command, decimals, full_report):
+    """Compares a report that has that many decimals with the one that has all six."""
+    report, unit = read_report(command + ["--decimals", str(decimals)]), Decimal(10) ** -decimals
+    assert [{**row, "kwh": ""} for row in report] == [{**row, "kwh": ""} for row in full_report]
+    for row, full_row in zip(report, full_report):
+        kwh, full_kwh = Decimal(row["kwh"]), Decimal(full_row["kwh"])
+        assert row["kwh"] == f"{abs(kwh):.{decimals}f}", row
+        if row["date"] != "total":
+            assert abs(kwh - full_kwh) < unit, row
+        elif row["lamp"]:
+            assert kwh == full_kwh.quantize(unit, ROUND_DOWN), row
+            check_total(row, [day for day in report if day["lamp"] == row["lamp"] and day is not row])
+    check_total(report[-1], [row for row in report[:-1] if row["date"] == "total"])
+
+
 def check(zone_name, latitude, longitude, angle, middle_text):
     zone, rng = ZoneInfo(zone_name), random.Random(middle_text)
     middle = date.fromisoformat(middle_text)
@@ -223,7 +242,7 @@ def check(zone_name, latitude, longitude, angle, middle_text):
     command = [os.environ["PROGRAM"], "--from", days[0], "--to", days[-1], "--angle", str(angle)]
     for name in ("zone", "schedules", "lamps", "outages", "refits"):
         command += [f"--{name}", f"{name}.csv"]
-    *rows, grand_total = csv.DictReader(io.StringIO(subprocess.check_output(command, text=True)))
+    *rows, grand_total = read_report(command)
     assert [(row["lamp"], row["date"]) for row in rows] == [
         (lamp.name, day) for lamp in lamps for day in days + ["total"]]
 
@@ -234,6 +253,8 @@ def check(zone_name, latitude, longitude, angle, middle_text):
         check_days(lamp, angle, seconds, day_rows)
         check_total(total, day_rows)
     check_total(grand_total, [row for row in rows if row["date"] != "total"])
+    for decimals in range(7):
+        check_decimals(command, decimals, rows + [grand_total])
 
 
 try:
