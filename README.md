@@ -142,7 +142,7 @@ can join several lines into one row. Refusing such a row is only tested. So are 
 the order of the lamps, the other refusals (such as of refits that clash) and their messages, and
 that a run with no mistake is accepted.
 
-**Billing a lamp.** These are proved, for any lamp, zone, angle and period:
+**Billing a lamp.** These are proved of its six-decimal bill, for any lamp, zone, angle and period:
 - A second inside any of the lamp's outages costs nothing, and nor does one in daylight or while
   there's no lamp. Any other second is charged once, at the watts that the lamp had then, and the
   level that its schedule then gave for the time on the clock. So outages that overlap are
@@ -163,14 +163,22 @@ Within half a degree of a pole that can be missed, and they're tested to a twent
 equinoxes of 2026. The sun's height changes so slowly there that a day can be hours out. Other years
 use the same formulas, unchecked.
 
+**Fewer decimals.** These are proved, for any bill and any number of decimals:
+- Its total is rounded down, so it's never raised, and is lowered by less than one unit of the last
+  printed place. It's still exactly the sum of its days.
+- The days up to any date add up to what they did, rounded down. So no day depends on a later one.
+- A day's kWh move by less than one unit of the last printed place, and a day that cost nothing
+  still does.
+- Nothing else in the bill changes, and at six decimals nothing does at all.
+
 **The report.** These are proved:
 - It has each lamp that was read, once, billed by the zone, angle and period that were given.
 - A lamp's rows have its name, and the dates, burn hours and kWh of its own bill, followed by that
-  bill's total.
+  bill's total, with the decimals that were asked for.
 - The last row is exactly the sum of the lamps' totals.
 
 These proofs stop at a row's cells. Writing those as CSV and printing all of it are only tested, and
-so are the header and the `dawn`, `dusk` and `note` columns.
+so are the header and the `dawn`, `dusk` and `note` columns, and that `--decimals` leaves those alone.
 
 **Checked at run time.** The absence of crashes isn't proved. Arithmetic is checked, so it can't
 silently overflow, and that the limit on watts keeps a total in range is only tested. The proof
@@ -180,4 +188,4 @@ checked on every call, and tested for the years 0 to 9999.
 **The built program.** test/model.py compares it with a second-by-second model on real clock
 changes. Each run has six lamps, which differ in place, watts, schedule, outages and refits. It's
 skipped on a machine with no time zone database. test/large.sh bills 5,000 lamps for a year, with
-100,000 outages and as many refits, which takes under ten seconds.
+100,000 outages and as many refits, at six decimals and at two. Each run takes about ten seconds.

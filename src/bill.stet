@@ -25,6 +25,8 @@ table last_place(decimals: Decimals) -> Int {
   6 => 1
 }
 
+claim every decimals: Decimals { last_place(decimals) == 10.pow(6 - decimals) }
+
 pub data Lamp { name: Text, place: sun.Place, fittings: Fittings, outages: List<Outage> = [] }
 
 // Local calendar days, including both ends.
@@ -125,7 +127,16 @@ pub fn Bill.shortened(self, decimals: Decimals) -> Bill {
   claim every index, day in result.days { day.is_shortened_from(@days[index], decimals) }
 
   var days = List<Day>(), carried = KilowattHours.units(0)
-  for day in @days {
+  for done, day in @days {
+    invariant days.size == done
+    invariant carried.units == energy_of(@days[..done]) - energy_of(days)
+    invariant is_rounded_down(energy_of(days), energy_of(@days[..done]), decimals)
+    invariant every count in 0..=done {
+      is_rounded_down(energy_of(days[..count]), energy_of(@days[..count]), decimals)
+    }
+
+    invariant every index, shorter in days { shorter.is_shortened_from(@days[index], decimals) }
+
     due = day.figures.energy + carried
     carried = KilowattHours.units(due.units.floor_mod(last_place(decimals)))
     days.push(Day { ..day, figures: Figures { ..day.figures, energy: due - carried } })
