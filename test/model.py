@@ -18,6 +18,7 @@ import sys
 from collections import namedtuple
 from datetime import date, datetime, timedelta, timezone
 from decimal import ROUND_DOWN, Decimal
+from functools import cache
 from zoneinfo import ZoneInfo, ZoneInfoNotFoundError
 
 DAY = 86400
@@ -145,9 +146,15 @@ def write_town(rng, zone, lamps):
     write_csv("refits.csv", "lamp,at,watts,schedule", refits)
 
 
-def level_at(windows, clock):
-    for opens, closes, percent in windows:
-        if opens <= clock[:5] < closes or closes < opens and not closes <= clock[:5] < opens:
+@cache
+def milliwatts(watts):
+    return int(Decimal(watts) * 1000)
+
+
+@cache
+def level_at(schedule, minute):
+    for opens, closes, percent in SCHEDULES[schedule]:
+        if opens <= minute < closes or closes < opens and not closes <= minute < opens:
             return percent
     return 100
 
@@ -185,6 +192,7 @@ def check_days(lamp, angle, seconds, rows):
 
     days = [row["date"] for row in rows]
     burned, drawn, is_dark = dict.fromkeys(days, 0), dict.fromkeys(days, 0), depth(seconds[0][0]) > 0
+    watts, schedule = fitting_at(lamp, seconds[0][0])
     for second, day, clock in seconds:
         # If the clocks show an event's time twice, the sun says which one is meant.
         if (day, clock) in events and abs(depth(second)) <= TOLERANCE:
@@ -192,11 +200,12 @@ def check_days(lamp, angle, seconds, rows):
         if second % 60 == 0:
             below = depth(second)
             assert abs(below) <= TOLERANCE or (below > 0) == is_dark, (lamp.name, day, clock)
-        watts, schedule = fitting_at(lamp, second)
+        if second in lamp.refits:
+            watts, schedule = lamp.refits[second]
         if is_dark and second not in out and watts != "none":
-            level = level_at(SCHEDULES[schedule], clock)
+            level = level_at(schedule, clock[:5])
             burned[day] += level > 0
-            drawn[day] += level * int(Decimal(watts) * 1000)
+            drawn[day] += level * milliwatts(watts)
     assert not events, f"the sun isn't at the angle for {lamp.name} at {events}"
 
     for row in rows:
