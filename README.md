@@ -125,9 +125,9 @@ The proofs are about runs that don't crash, and they rely on the claims of Stet'
 - No day is billed unless it's on or after the zone file's opening date and before its closing date,
   or the file is one row with an empty `from`.
 - An outage goes to the lamp that its row names and to no other. It covers all of the written time,
-  widened to whole seconds, and no more. One that ends in an earlier second than it starts is
-  refused, and times that each mean one moment are accepted if the end is in a later second or is
-  empty.
+  widened to whole seconds, and no more.
+- An outage that ends in an earlier second than it starts is refused. Valid times are accepted if
+  the end is in a later second, or is empty.
 - A refit goes to the lamp that its row names and to no other, at the whole second that's written.
   It changes nothing about that lamp but its watts and schedule, or whether it's there.
 - A time with an offset is the second at which clocks with that offset showed it. A local time is
@@ -137,10 +137,12 @@ The proofs are about runs that don't crash, and they rely on the claims of Stet'
   refit names.
 
 These proofs leave out one step: matching a row's cells to the columns, trimming them, and reading
-their numbers. That's only tested. They also take rows as CSV defines them, where two stray quotes
-can join several lines into one row. Refusing such a row is only tested. So are reading the options,
-the order of the lamps, the other refusals (such as of refits that clash) and their messages, and
-that a run with no mistake is accepted.
+their numbers. That's only tested. So are reading the options, the order of the lamps, the other
+refusals (such as of refits that clash) and their messages, and that a run with no mistake is accepted.
+
+They also take rows as CSV defines them, where two stray quotes, such as ditto marks, join several
+lines into one row. The check for that is only tested, and **it can miss one.** If a joined line is
+also short of cells, the later lines can be lost with no warning. REVIEWS.md has an example.
 
 **Billing a lamp.** These are proved of its six-decimal bill, for any lamp, zone, angle and period:
 - A second inside any of the lamp's outages costs nothing, and nor does one in daylight or while
@@ -148,7 +150,8 @@ that a run with no mistake is accepted.
   level that its schedule then gave for the time on the clock. So outages that overlap are
   subtracted only once.
 - At each second of the period, daylight is what the solar formulas give for the lamp's own place
-  and the given angle. It doesn't depend on where the period begins or ends.
+  and the given angle, allowing at most one dawn or dusk in each half of a solar day. It doesn't
+  depend on where the period begins or ends.
 - The bill has each day of the period once. A day's figures are the sum over exactly the real
   seconds at which the clocks showed that date, rounded down once. So a repeated hour counts twice,
   and a skipped hour never counts.
@@ -163,22 +166,27 @@ Within half a degree of a pole that can be missed, and they're tested to a twent
 equinoxes of 2026. The sun's height changes so slowly there that a day can be hours out. Other years
 use the same formulas, unchecked.
 
-**Fewer decimals.** These are proved, for any bill and any number of decimals:
-- Its total is rounded down, so it's never raised, and is lowered by less than one unit of the last
-  printed place. It's still exactly the sum of its days.
-- The days up to any date add up to what they did, rounded down. So no day depends on a later one.
+**Fewer decimals.** These are proved, for each lamp's bill and any `--decimals`:
+- The lamp's total is rounded down, so it's never raised, and is lowered by less than one unit of the
+  last printed place. It's still exactly the sum of its days.
+- The days up to any date add up to their six-decimal sum, rounded down. So no day depends on a later
+  one.
 - A day's kWh move by less than one unit of the last printed place, and a day that cost nothing
   still does.
 - Nothing else in the bill changes, and at six decimals nothing does at all.
 
+That limit of one unit isn't true of the last row, which **can lose almost one unit for every lamp.**
+In whole kWh, the total of 5,000 lamps can be almost 5,000 kWh below its six-decimal figure.
+
 **The report.** These are proved:
 - It has each lamp that was read, once, billed by the zone, angle and period that were given.
 - A lamp's rows have its name, and the dates, burn hours and kWh of its own bill, followed by that
-  bill's total, with the decimals that were asked for.
+  bill's total. The kWh are rounded to the decimals that were asked for.
 - The last row is exactly the sum of the lamps' totals.
 
-These proofs stop at a row's cells. Writing those as CSV and printing all of it are only tested, and
-so are the header and the `dawn`, `dusk` and `note` columns, and that `--decimals` leaves those alone.
+These proofs stop at a row's cells. Writing out the digits of kWh with fewer decimals, writing the
+cells as CSV and printing all of it are only tested. So are the header and the `dawn`, `dusk` and
+`note` columns, and that `--decimals` leaves those alone.
 
 **Checked at run time.** The absence of crashes isn't proved. Arithmetic is checked, so it can't
 silently overflow, and that the limit on watts keeps a total in range is only tested. The proof
