@@ -54,3 +54,57 @@ Two gaps that you've already accepted are still there:
 - 300,000 lamps for a month (26 s), one lamp for 10,000 years (14 s), and 200,000 outages, 100,000
   schedules or 100,000 refits at one moment (a second or less each). A day of 5,000 lamps takes 0.2 s
   with 96 windows, but 17 s with a window for every minute, which no town is likely to have.
+
+## 2027-01-06, a second review, at e9b20eb
+This one looked where the review above didn't, and found one small bug. The code hasn't changed, so
+the bug with ditto marks is still there, and is the worse of the two. The cases use the same zone,
+angle and lamp as above, and bill 2026-10-24, unless they say otherwise.
+
+### Bug: a zero-width space lets a lamp be listed twice, and billed twice
+The second name here ends in a zero-width space (U+200B), which can come with text that's pasted from
+a web page. It can't be seen, so the two rows look the same.
+
+    printf 'lamp,latitude,longitude,watts,schedule\nA,51.5,0,100,\nA\xe2\x80\x8b,51.5,0,100,\n' > lamps.csv
+
+- **Right answer:** exit with 2, and say that the lamp "A" is listed twice, on line 3, as it does with
+  a no-break space. NOTES.md says that spaces of any kind around a cell are ignored. Unicode doesn't
+  class this one as white space, but the program takes a row or a name with nothing else as blank.
+- **What it did:** exited with 0, and billed 2.541388 kWh in place of 1.270694. With the outage
+  `A,2026-10-01 00:00,` it still billed 1.270694 kWh, for a lamp that had no power all day.
+- U+FEFF and U+2060 do the same. After a name in the outages' file, U+200B gets the run refused with
+  `--lamps has no lamp "A"`, which looks untrue.
+
+### For the owner to decide
+These follow README.md and NOTES.md, but could hurt. All but the last exit with 0.
+- **A span of time is read as a UTC offset, even one that no place has.** The refit
+  `A,2026-10-24 14:00-16:00,none,` removes the lamp at 06:00 the next day. So the 24th and 25th cost
+  1.970694 kWh, where a removal at 16:00 gives 0.708250. The outage `A,2026-10-24 20:00-23:00,` leaves
+  those three hours billed, and makes the lamp free for good from 19:00 on the 25th.
+- **A longitude that has lost its minus sign is billed.** With the offset `-05:00` and the example's
+  schedule, 100 W at `40.7,74` costs 1.351833 kWh on 2026-12-01, and at `40.7,-74` it costs 1.051027.
+  The burn hours hardly differ, and there's no note. Only the dusk at 07:07 and dawn at 20:38 show it.
+- **An outage with no end isn't closed by a later row.** Follow `A,2026-10-24 20:00,` with
+  `A,2026-10-24 20:00,2026-10-26 09:00`, and refit the lamp at that end. 2026-12-01 still costs
+  nothing, and no note says why.
+- **Refits from before the zone file's dates can swap places,** if one is local and one isn't.
+  `A,2025-07-01 10:00,none,` and `A,2025-07-01 09:30Z,24,` leave no lamp in 2026. With 2025's clock
+  changes in the zone file, they leave one of 24 W, which costs 0.304966 kWh.
+- **A lone outage is lost if it's appended to a header with no line break,** and the header ends in a
+  column that's ignored, as in `lamp,start,end,causeA,2026-10-24 20:00,2026-10-24 23:00,storm`.
+- **A file that isn't UTF-8 is refused with no line number,** even if the cause is one `é` in a note.
+
+Lamps' names that differ only in how an accent is encoded are two lamps too, as NOTES.md allows.
+
+### Tried, with nothing wrong
+- Every day of 2027 in nine real places, from Longyearbyen to McMurdo, at 0.833, 6 and 12 degrees,
+  against a separate formula for the sun, minute by minute. No day was more than about three minutes
+  out, even as polar day or night began or ended. The notes agreed with the dawns and dusks, and days
+  with a clock change, or a missing or second dusk, were the same when billed alone.
+- 20,000 runs with random damage to one of the five files. None crashed, or printed a figure and then
+  refused. In 600 files with blank rows and notes of several lines, each mistake named the right line.
+- Ditto marks with CRLF, an unclosed quote, UTF-16, a tail of zero bytes, decimal commas, `50%`, and
+  names in other scripts or that look like formulas. Days of 10, 20 and 46 hours.
+- Empty, shortened and misplaced options, a closed standard output, and a limit on the output's size.
+- A million blank rows, 16,384 columns, a note of three million lines, and 500,000 outages or refits
+  of one lamp in reverse order (a second or less each). 100,000 lamps with clock changes up to 9999
+  (3 s), and 5,000 lamps with 96 windows for a year (24 s).
