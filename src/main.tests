@@ -720,3 +720,36 @@ test "with fewer decimals, a refit still leaves earlier days and other lamps alo
     expect after[1..4] == before[1..4] and after[8..15] == before[8..15]
   })
 }
+
+// Bills a day of the lamp A, which has 100 W and no outages or refits unless `contents` says so.
+fn bill_with(file: ExampleFile, contents: [u8], date: Str = "2026-10-24") -> CommandResult {
+  write_file("lamps.csv", "lamp,latitude,longitude,watts,schedule\nA,51.5,0,100,\n")
+  write_file("zone.csv", "from,offset\n{zone_for_2026}\n")
+  write_file("schedules.csv", "schedule,from,to,percent\n")
+  write_file("outages.csv", "lamp,start,end\n")
+  write_file("refits.csv", "lamp,at,watts,schedule\n")
+  write_file(file.path, contents)
+  run_command("{all_files} --from {date} --to {date} --angle 6")
+}
+
+fn runs_over(file: ExampleFile, line: Int) -> CommandResult {
+  advice = `keep notes on one line, and write a ditto mark as """"`
+  refusal("{file.path}: a quote isn't closed, on line {line} ({advice})")
+}
+
+test "ditto marks and a short row don't lose an outage or a lamp" with scenarios {
+  outages = """
+    lamp,start,end,cause,crew
+    A,2026-10-24 02:00,2026-10-24 03:00,"
+    A,2026-10-24 20:00,2026-10-24 23:00,",Bob
+    """
+  lamps = """
+    lamp,latitude,longitude,watts,schedule,street,crew
+    A,51.5,0,100,,"
+    B,51.5,0,100,,",Bob
+    """
+  with_tool(() => {
+    expect bill_with(:outages, "{outages}\n") == runs_over(:outages, 2)
+    expect bill_with(:lamps, "{lamps}\n") == runs_over(:lamps, 2)
+  })
+}
