@@ -27,10 +27,12 @@ data BadRow { message: Text }
 
 fn BadRow.on_line(self, line: Int) -> Mistake { Mistake { message: "{@message}, on line {line}" } }
 
-// The cells of each row below a file's header.
-spec fn rows_in(text: [u8]) -> List<List<List<u8>>> {
-  below_header(csv.table_of(csv.without_bom(text, true), ','))
+// The cells of each line of a file. A row is one line, whatever quotes it has.
+spec fn lines_in(text: [u8]) -> List<List<List<u8>>> {
+  csv.without_bom(text, true).line_list().map(line => csv.cells_of(line, ','))
 }
+
+spec fn rows_in(text: [u8]) -> List<List<List<u8>>> { below_header(lines_in(text)) }
 
 // The header is the first row that isn't blank.
 spec fn below_header(rows: [List<List<u8>>]) -> List<List<List<u8>>> {
