@@ -21,6 +21,7 @@ There are none.
 15. A day's kWh is less than one unit of the last printed place from its figure at six decimals.
 16. `--decimals` changes nothing outside the `kwh` column.
 17. `--decimals 6` gives the same report as leaving it out.
+18. Every line below a header that isn't blank is read as its own row, or the run is refused.
 
 ## Other rules
 - Time is counted in whole seconds. An outage with a fraction of a second is widened to whole seconds, and leap seconds are ignored.
@@ -31,7 +32,7 @@ There are none.
 - Refits that clash, by being at one moment or by removing a lamp that isn't there, are only reported once each row of their file is right by itself. Of several clashes, the earliest in time is named.
 - Of several schedules that no lamp uses, the first in the file is named. That, and a period that the zone file doesn't cover, are only reported once the files have no other mistake, such as a lamp whose schedule isn't listed.
 - Columns may be in any order or case. Other columns, blank rows and spaces of any kind around a cell are ignored. A quoted cell has to have its spaces inside the quotes. The names of lamps and schedules have to match exactly.
-- A quoted cell may run over several lines. But a row is refused if two of its lines each have enough commas to be a whole row, since that's what stray quotes and ditto marks make.
+- Lines end in LF or CR LF, and are numbered by those. A lone CR is refused, even in quotes, since an editor may show it as a line break.
 - A lamp's name can't be blank or have a control character. One that a spreadsheet would run as a formula is printed after a `'`, and so is such a part of a name after a comma or a semicolon.
 - Lamps are reported in the order of their file. A day with two dusks or dawns lists both, with a space between them.
 - A lamp may be anywhere, even at a pole.

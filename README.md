@@ -33,6 +33,9 @@ it is. Output that can't be written exits with 3.
 ## The files
 Each is UTF-8 CSV, with a header that has all of the columns below. example/ has one of each.
 A cell with a `"` in it has to be in quotes, with that `"` doubled, so a ditto mark is `""""`.
+Each row is one line, even the header or a blank row. A cell that runs over a line break is refused,
+even in a column that's ignored, so keep notes on one line.
+
 A file needn't end with a line break, so **one that was cut short can't always be noticed.** It may
 have lost whole rows, or end in what reads as a lamp with no schedule or an outage with no end.
 
@@ -120,8 +123,9 @@ The proofs are about runs that don't crash, and they rely on the claims of Stet'
 **Reading the files.** These are proved:
 - Nothing of the report is printed until every file that was given has been read and accepted. Once
   its options are accepted, a run exits with 0 only if it wrote the report without an error.
-- No row is skipped unless it's blank. Each becomes its own lamp, window, outage, refit, clock change, or
-  opening or closing of the zone, with what that row says, and there are no others.
+- Each line below a header is its own row, and none is skipped unless it's blank. Each becomes its own
+  lamp, window, outage, refit, clock change, or opening or closing of the zone, with what that row
+  says, and there are no others.
 - No day is billed unless it's on or after the zone file's opening date and before its closing date,
   or the file is one row with an empty `from`.
 - An outage goes to the lamp that its row names and to no other. It covers all of the written time,
@@ -139,10 +143,6 @@ The proofs are about runs that don't crash, and they rely on the claims of Stet'
 These proofs leave out one step: matching a row's cells to the columns, trimming them, and reading
 their numbers. That's only tested. So are reading the options, the order of the lamps, the other
 refusals (such as of refits that clash) and their messages, and that a run with no mistake is accepted.
-
-They also take rows as CSV defines them, where two stray quotes, such as ditto marks, join several
-lines into one row. The check for that is only tested, and **it can miss one.** If a joined line is
-also short of cells, the later lines can be lost with no warning. REVIEWS.md has an example.
 
 **Billing a lamp.** These are proved of its six-decimal bill, for any lamp, zone, angle and period:
 - A second inside any of the lamp's outages costs nothing, and nor does one in daylight or while

@@ -55,37 +55,47 @@ spec fn has_decoded<T: csv.Csv + Owned>(rows: [List<List<u8>>]) -> Bool {
   }
 }
 
-// Two stray quotes, such as ditto marks, make one valid row of all the lines between them. That
-// shows as a row with several lines that each have enough commas to be the whole of it.
-fn check_is_one_row(cells: [Text], line: Int) {
-  if not cells.any(cell => cell.has('\n')) { return }
-  if cells.join(",").lines().count(part => part.count(",") >= cells.size - 1) > 1 {
-    fail Mistake {
-      message: "a quote runs on into another row (write a ditto mark as \"\"\"\"), on line {line}",
-    }
+// Returns a line's cells. The csv module is given one line at a time, or it would make one row of
+// all the lines between two stray quotes, such as ditto marks.
+fn split_line(text: Str, line: Size) -> List<Text> {
+  claim if succeeds { csv.has_same_cells([result], [csv.cells_of(text, ',')]) }
+
+  // Unlike the other readers, this one doesn't take the line for the start of a file.
+  var reader = csv.reader_with_blank_lines(text, ',')
+  has_row = reader.next() catch wrong {
+    if wrong.kind is :unclosed_quote { fail runs_over(line) }
+    fail csv.ParseError { ..wrong, line }
   }
+
+  if not has_row { return [""] }
+
+  // An editor may show a lone CR as a line break, so one in quotes could hide a row too.
+  if reader.row.any(cell => cell.has('\r')) { fail runs_over(line) }
+  reader.row
 }
 
-// Returns the names of the columns, of which there are none if the whole file is blank.
-fn read_header(edit reader: csv.Reader) -> List<Text> {
-  proved require reader.separator_byte() == ',' and not reader.is_exact()
-  claim reader.separator_byte() == ',' and not reader.is_exact()
+fn runs_over(line: Int) -> Mistake {
+  advice = `keep notes on one line, and write a ditto mark as """"`
+  Mistake { message: "a quote isn't closed, on line {line} ({advice})" }
+}
+
+// Returns the names of the columns, and the position of the line below them. There are no names if
+// the whole file is blank.
+fn read_header(lines: [Str]) -> (List<Text>, Int) {
+  spec rows = lines.map(line => csv.cells_of(line, ','))
   claim if succeeds {
-    csv.table_of(reader.remaining(), ',')
-      == below_header(csv.table_of((old reader).remaining(), ','))
+    0 <= result.1 <= lines.size and rows[result.1..] == below_header(rows)
   }
 
-  while reader.next() {
-    invariant reader.separator_byte() == ',' and not reader.is_exact()
-    invariant below_header(csv.table_of(reader.remaining(), ','))
-      == below_header(csv.table_of((old reader).remaining(), ','))
+  for at, text in lines {
+    invariant below_header(rows[at..]) == below_header(rows)
 
-    if reader.row.all(cell => cell.is_blank()) { continue }
-    check_is_one_row(reader.row, reader.line)
-    return reader.row.map(name => unicode.trim(name).lower_ascii())
+    cells = split_line(text, at + 1)
+    if cells.all(cell => cell.is_blank()) { continue }
+    return (cells.map(name => unicode.trim(name).lower_ascii()), at + 1)
   }
 
-  []
+  ([], lines.size)
 }
 
 // Returns the position of each field's column. Each has to be there, or a file with no header would
@@ -121,27 +131,22 @@ fn each_row<T: csv.Csv + Owned>(text: Str, handle: fn(T, Int) fails BadRow) {
     any cells in rows_in(text) { csv.has_same_cells([row], [cells]) }
   }
 
-  // A reader that knew the names would refuse repeats among the other columns, and some blank rows.
-  var reader = csv.reader(text, ',')
-  header = read_header(edit reader)
+  lines = text.lines()
+  (header, first) = read_header(lines)
   columns = find_columns<T>(header)
+  prove lines_in(text) == lines.map(line => csv.cells_of(line, ','))
 
-  spec var done = 0
-  while reader.next() {
-    invariant reader.separator_byte() == ',' and not reader.is_exact()
-    invariant 0 <= done <= rows_in(text).size
-      and rows_in(text)[done..] == csv.table_of(reader.remaining(), ',')
-    invariant has_decoded<T>(rows_in(text)[..done])
+  for at in first..lines.size {
+    invariant has_decoded<T>(rows_in(text)[..at - first])
 
-    spec done += 1
-    if reader.row.all(cell => cell.is_blank()) { continue }
-    if reader.row.size != header.size {
-      fail csv.ParseError { line: reader.line, kind: :wrong_cell_count }
-    }
+    line = at + 1
+    cells = split_line(lines[at], line)
+    prove csv.has_same_cells([cells], [rows_in(text)[at - first]])
+    if cells.all(cell => cell.is_blank()) { continue }
+    if cells.size != header.size { fail csv.ParseError { line, kind: :wrong_cell_count } }
 
-    check_is_one_row(reader.row, reader.line)
-    row = decode_row<T>(reader.row, columns, reader.line)
-    handle(row, reader.line) catch bad { fail bad.on_line(reader.line) }
+    row = decode_row<T>(cells, columns, line)
+    handle(row, line) catch bad { fail bad.on_line(line) }
   }
 }
 

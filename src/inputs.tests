@@ -274,16 +274,16 @@ test "mistakes in the outages" {
 test "ditto marks don't hide a row" {
   rows = "b,2026-10-24 20:00,,\"\na,2026-10-24 20:00,,\"\n"
   expect outages_of("lamp,start,end,cause\nb,2026-10-23 20:00,,storm\n{rows}") fails Mistake {
-    message: `a quote runs on into another row (write a ditto mark as """"), on line 3`,
+    message: `a quote isn't closed, on line 3 (keep notes on one line, and write a ditto mark as """")`,
   }
 }
 
-// What a clerk may type in a column that's ignored, and whether that's a whole CSV cell.
+// What a clerk may type in a column that's ignored, and whether that's a whole cell on one line.
 table Remark | typed: Str                           | is_whole: Bool {
   empty      | ""                                   | true
   plain      | "storm"                              | true
   quoted     | `"storm, then flood"`                | true
-  two_lines  | "\"storm, then flood\nfuse, cable\"" | true
+  two_lines  | "\"storm, then flood\nfuse, cable\"" | false
   safe_ditto | `""""`                               | true
   ditto      | `"`                                  | false
   unclosed   | `"storm, then flood`                 | false
@@ -305,7 +305,15 @@ test "whatever the remarks are, a file gives every outage that was typed or is r
     return
   }
 
+  expect remarks.all(remark => remark.is_whole)
   expect found == [Outage { start: 60, end: 120 }, Outage { start: 180, end: 240 }]
+}
+
+test "any other line that isn't CSV is named too" {
+  row = each(`a,6",`, `a,"6"7,`, "\u{feff}\"a\",,", "a,\r,", "a,,\r", "a,,\r\r\n")
+  text = "\u{feff}lamp,start,end\r\n\n{row}"
+  expect csv.rows(text, ',') fails csv.ParseError { line: 3, .. }
+  expect outages_of(text) fails csv.ParseError { line: 3, .. }
 }
 
 test "a no-break space after a name doesn't make another schedule or lamp" {
