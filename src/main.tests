@@ -787,3 +787,19 @@ test "a ditto mark is refused on its own line, whatever comes below it" with sce
     expect bill_with(:outages, text.replace("\n", line_end)) == runs_over(:outages, 2 + gap)
   })
 }
+
+fn no_such_offset(file: ExampleFile, column: Str, cell: Str, line: Int) -> CommandResult {
+  reason = "a cell holds one time, and the zone has no such offset"
+  refusal("{file.path}: {column}: {cell} can't be read, since {reason}, on line {line}")
+}
+
+test "a span of time isn't read as a UTC offset" with scenarios {
+  span = "2026-10-24 {each("20:00-23:00", "14:00-16:00", "02:00-05:00", "20:00-00:00")}"
+  proper = "A,2026-10-24 20:00+01:00,2026-10-24 22:00Z"
+  with_tool(() => {
+    expect bill_with(:outages, "lamp,start,end\n{proper}\nA,{span},\n")
+      == no_such_offset(:outages, "start", span, 3)
+    expect bill_with(:refits, "lamp,at,watts,schedule\nA,{span},none,\n")
+      == no_such_offset(:refits, "at", span, 2)
+  })
+}
