@@ -20,6 +20,11 @@ pub spec fn Clocks.time_at(self, second: Int) -> Int {
   (second + @offsets.at(second)).floor_mod(seconds_per_day)
 }
 
+// Whether the clocks ever have this offset.
+pub spec fn Clocks.has_offset(self, offset: Int) -> Bool {
+  @offsets.first == offset or any change in @offsets.changes { change.value == offset }
+}
+
 // What the clocks show. They then tick evenly, on the same day, up to the second `until`.
 pub data Reading { day: Int, time: ClockTime, until: Int }
 

@@ -205,14 +205,14 @@ test "mistakes in the lamps" {
   expect lamp_mistake(bad.rows) == bad.message
 }
 
-fn outages_of(text: Str) -> List<Outage> {
+fn outages_of(text: Str, clocks: Clocks = london()) -> List<Outage> {
   var lamps = lamps_of("a,0,0,1,\nb,0,0,1,")
-  read_outages(text, london(), edit lamps)
+  read_outages(text, clocks, edit lamps)
   lamps["a"].outages
 }
 
-fn outage_mistake(rows: Str) -> Text {
-  _ = outages_of("lamp,start,end\n{rows}") catch mistake { return "{mistake}" }
+fn outage_mistake(rows: Str, clocks: Clocks = london()) -> Text {
+  _ = outages_of("lamp,start,end\n{rows}", clocks) catch mistake { return "{mistake}" }
   "accepted"
 }
 
@@ -340,8 +340,8 @@ fn refitted(rows: Str, clocks: Clocks = london()) -> Map<Text, Lamp> {
   lamps
 }
 
-fn refit_mistake(rows: Str) -> Text {
-  _ = refitted(rows) catch mistake { return "{mistake}" }
+fn refit_mistake(rows: Str, clocks: Clocks = london()) -> Text {
+  _ = refitted(rows, clocks) catch mistake { return "{mistake}" }
   "accepted"
 }
 
@@ -421,5 +421,36 @@ test "refits are accepted just when none clashes, and a row that clashes is name
     refit_mistake(text) == "accepted"
   } else {
     mistakes.has(refit_mistake(text))
+  }
+}
+
+// Each offset's spelling, and its minutes ahead of UTC.
+const written_offsets: List<(Text, Int)> = [
+  ("Z", 0),
+  ("+00:00", 0),
+  ("-00:00", 0),
+  ("-00:00:00", 0),
+  ("+05:00", 300),
+  ("-05:00", -300),
+  ("-05:00:00", -300),
+  ("-05:30", -330),
+]
+
+test "a time in any column is accepted just when its offset is UTC or one of the zone's" {
+  (first, first_minutes) = written_offsets[each(0..written_offsets.size)]
+  (later, later_minutes) = written_offsets[each(0..written_offsets.size)]
+  changes = "2026-03-01T00:00+05:00,{later}\n2026-04-01T00:00-00:00,+09:00"
+  clocks = read_zone("from,offset\n2026-01-01,{first}\n{changes}\n2027-01-01,unknown").clocks
+  for (offset, minutes) in written_offsets {
+    cell = "2026-07-01 02:00{offset}"
+    is_allowed = [0, first_minutes, later_minutes].has(minutes) and not offset.starts_with("-00")
+    reason = "can't be read, since a cell holds one time, and the zone has no such offset"
+    for (column, outcome) in [
+      ("start", outage_mistake("a,{cell},", clocks)),
+      ("end", outage_mistake("a,2026-06-01 00:00,{cell}", clocks)),
+      ("at", refit_mistake("a,{cell},none,", clocks)),
+    ] {
+      expect outcome == if is_allowed { "accepted" } else { "{column}: {cell} {reason}, on line 2" }
+    }
   }
 }

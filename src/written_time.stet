@@ -108,9 +108,17 @@ spec fn is_shown_at(text: [u8], clocks: Clocks, second: Int) -> Bool {
   offset is some(ahead) and written_local(text) == second + ahead
 }
 
+// Whether a written time's offset, if it has one, is UTC or one of the zone's. -00:00 is neither,
+// since 20:00-00:00 is a span.
+spec fn suits_zone(text: [u8], clocks: Clocks) -> Bool {
+  ahead = written_offset(text[offset_at(text)..]) else return true
+  if ahead == 0 { text[offset_at(text)] != '-' } else { clocks.has_offset(ahead) }
+}
+
 // Whether a written time falls in `second`, and can't mean any other.
 pub spec fn falls_in(text: [u8], clocks: Clocks, second: Int) -> Bool {
   is_written_time(text)
+    and suits_zone(text, clocks)
     and every shown: Int { is_shown_at(text, clocks, shown) == (shown == second) }
 }
 
