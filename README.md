@@ -77,6 +77,11 @@ refused, so give it its offset, as in `2026-10-25 01:30+01:00`. An empty `end` m
 still out. Outages may overlap, and be in any order. They may begin or end outside the zone file's
 dates, where a local time is read by its first or last offset.
 
+A cell holds one time, and not a span such as `20:00-23:00`. So an offset has to be `Z`, `+00:00` or
+the `offset` of any row of the zone file, in force then or not, and `-00:00` is always refused. **A
+span that ends like one of the zone's offsets can't be noticed:** where the zone has `-05:00`,
+`02:00-05:00` is still 02:00 at that offset.
+
 **`--refits`: `lamp,at,watts,schedule`.** From the moment `at` until its next refit, the lamp has
 those watts and that schedule, which are written as in the lamps' file. So an empty `schedule` means
 no dimming, and `none` removes the lamp. Its place never changes, and its outages carry on.

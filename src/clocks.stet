@@ -25,6 +25,15 @@ pub spec fn Clocks.has_offset(self, offset: Int) -> Bool {
   @offsets.first == offset or any change in @offsets.changes { change.value == offset }
 }
 
+pub fn Clocks.all_offsets(self) -> Set<Int> {
+  claim every offset: Int { result.has(offset) == @has_offset(offset) }
+
+  var all = Set<Int>()
+  all.add(@offsets.first)
+  for change in @offsets.changes { all.add(change.value) }
+  all
+}
+
 // What the clocks show. They then tick evenly, on the same day, up to the second `until`.
 pub data Reading { day: Int, time: ClockTime, until: Int }
 

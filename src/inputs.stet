@@ -547,16 +547,18 @@ pub fn read_outages(text: Str, clocks: Clocks, edit lamps: Map<Text, Lamp>) {
 
   claim lamps.keys() == (old lamps).keys()
 
+  zone_offsets = clocks.all_offsets()
   each_row<OutageRow>(text, (row, _) => {
     edit lamp = lamps.get(row.lamp) else fail unlisted(row.lamp)
-    lamp.outages.push(read_outage(row, clocks))
+    lamp.outages.push(read_outage(row, clocks, zone_offsets))
   })
 }
 
 fn unlisted(lamp: Str) -> BadRow { BadRow { message: "--lamps has no lamp \"{lamp}\"" } }
 
 // A second that had no power for any part of it is out. With no end, the lamp is still out.
-fn read_outage(row: OutageRow, clocks: Clocks) -> Outage {
+fn read_outage(row: OutageRow, clocks: Clocks, zone_offsets: Set<Int>) -> Outage {
+  proved require zone_offsets == clocks.all_offsets()
   claim if succeeds { row.stands_for(result, clocks) }
   claim every start: Int {
     every end: Int {
@@ -575,10 +577,10 @@ fn read_outage(row: OutageRow, clocks: Clocks) -> Outage {
     }
   }
 
-  (start, start_fraction) = read_time("start", row.start, clocks)
+  (start, start_fraction) = read_time("start", row.start, clocks, zone_offsets)
   if row.end.is_empty() { return Outage { start, end: Int.max_value() } }
 
-  (end, end_fraction) = read_time("end", row.end, clocks)
+  (end, end_fraction) = read_time("end", row.end, clocks, zone_offsets)
   if end < start or (end == start and end_fraction < start_fraction) {
     fail BadRow { message: "the outage ends before it starts" }
   }
@@ -586,8 +588,10 @@ fn read_outage(row: OutageRow, clocks: Clocks) -> Outage {
   Outage { start, end: if end_fraction.is_empty() { end } else { end + 1 } }
 }
 
-// Returns the second that a time falls in, and its fraction of that second.
-fn read_time(column: Str, cell: Str, clocks: Clocks) -> (Int, Text) {
+// Returns the second that a time falls in, and its fraction of that second. The zone's offsets are
+// gathered once for a whole file, since a zone may have thousands of changes.
+fn read_time(column: Str, cell: Str, clocks: Clocks, zone_offsets: Set<Int>) -> (Int, Text) {
+  proved require zone_offsets == clocks.all_offsets()
   claim if succeeds {
     falls_in(cell, clocks, result.0) and result.1.is_empty() == not has_fraction(cell)
   }
@@ -597,6 +601,11 @@ fn read_time(column: Str, cell: Str, clocks: Clocks) -> (Int, Text) {
   }
 
   stamp = Stamp.parse(cell) else fail misread(column, cell, "like 2026-03-29T22:30")
+  if not stamp.suits(zone_offsets) {
+    reason = "a cell holds one time, and the zone has no such offset"
+    fail BadRow { message: "{column}: {cell} can't be read, since {reason}" }
+  }
+
   second = stamp.second(clocks) catch unclear {
     fail BadRow { message: "{column}: {cell} {unclear.message}" }
   }
@@ -679,19 +688,27 @@ fn read_refit_rows(
     }
   }
 
+  zone_offsets = clocks.all_offsets()
   var refits = List<Refit>()
   each_row<RefitRow>(text, (row, line) => {
     if not lamps.has(row.lamp) { fail unlisted(row.lamp) }
-    refits.push(Refit { lamp: row.lamp, change: read_refit(row, clocks, schedules), line })
+    change = read_refit(row, clocks, zone_offsets, schedules)
+    refits.push(Refit { lamp: row.lamp, change, line })
   })
 
   refits
 }
 
-fn read_refit(row: RefitRow, clocks: Clocks, schedules: Map<Text, Schedule>) -> Change<Fitting?> {
+fn read_refit(
+  row: RefitRow,
+  clocks: Clocks,
+  zone_offsets: Set<Int>,
+  schedules: Map<Text, Schedule>,
+) -> Change<Fitting?> {
+  proved require zone_offsets == clocks.all_offsets()
   claim if succeeds { row.stands_for(result, clocks, schedules) }
 
-  (at, fraction) = read_time("at", row.at, clocks)
+  (at, fraction) = read_time("at", row.at, clocks, zone_offsets)
   if not fraction.is_empty() { fail misread("at", row.at, "a whole second") }
   Change { at, value: fitting_of(read_watts(row.watts), row.schedule, schedules) }
 }

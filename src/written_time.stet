@@ -47,8 +47,8 @@ pub fn parse_offset(text: Str) -> Offset? {
 
 // A date and a time, with the offset if one was written. `fraction` is the digits after the
 // seconds' decimal point, without the zeros at their end. So it's empty for a whole second, and two
-// fractions compare as their texts do.
-pub data Stamp { day: Int, time: ClockTime, fraction: Text, offset: Offset? }
+// fractions compare as their texts do. `has_minus` tells the offset -00:00 from +00:00.
+pub data Stamp { day: Int, time: ClockTime, fraction: Text, offset: Offset?, has_minus: Bool }
 
 // A written time is a date, a T or a space, a clock time, and then perhaps a fraction and an
 // offset. These say where its parts meet.
@@ -137,6 +137,7 @@ pub fn Stamp.parse(text: Str) -> Stamp? {
     written_local(text) == stamp.day * 86_400 + stamp.time
       and stamp.offset == written_offset(text.bytes[offset_at(text)..])
       and stamp.fraction.is_empty() == not has_fraction(text)
+      and stamp.has_minus == (text.bytes.get(offset_at(text)) == '-')
   }
 
   (date_text, after_date) = text.cut(if text.contains("T") { 'T' } else { ' ' })
@@ -159,7 +160,8 @@ pub fn Stamp.parse(text: Str) -> Stamp? {
   }
 
   day = date.day_number() + seconds / seconds_per_day
-  Stamp { day, time: seconds % seconds_per_day, fraction, offset }
+  has_minus = rest.get(offset_start) == '-'
+  Stamp { day, time: seconds % seconds_per_day, fraction, offset, has_minus }
 }
 
 fn parse_fraction(digits: Str) -> Text? {
@@ -183,6 +185,13 @@ pub fn Stamp.second_by_offset(self) -> Int? {
   }
 
   @day * seconds_per_day + @time - try @offset
+}
+
+// Whether its offset, if it has one, is UTC or one of these. Any other is most likely the end of a
+// span, as in 20:00-23:00 or 20:00-00:00.
+pub fn Stamp.suits(self, zone_offsets: Set<Int>) -> Bool {
+  offset = @offset else return true
+  if offset == 0 { not @has_minus } else { zone_offsets.has(offset) }
 }
 
 // Why a local time doesn't name one second.

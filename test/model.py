@@ -74,12 +74,14 @@ def write_csv(name, header, rows):
 
 
 def write_zone(zone, start, end):
+    """Returns the offsets that the file has."""
     rows = [[stamp(start, zone)[:10], stamp(start, zone)[19:]]]
     for second in range(start, end, 60):
         offset = stamp(second, zone)[19:]
         if offset != rows[-1][1]:
             rows.append([stamp(second, timezone.utc), offset])
     write_csv("zone.csv", "from,offset", rows + [[stamp(end, zone)[:10], "unknown"]])
+    return [datetime.strptime(offset, "%z").tzinfo for _, offset in rows]
 
 
 def random_outages(rng, start, end):
@@ -118,24 +120,23 @@ def make_lamps(rng, latitude, longitude, start, end):
     ]
 
 
-def write_time(rng, milliseconds, zone):
-    """Writes a time in UTC, with an offset, or as a local time if the clocks showed it only once."""
+def write_time(rng, milliseconds, zone, offsets):
+    """Writes a time in UTC, with any of the zone's offsets, or as a local time if that's clear."""
     if milliseconds is None:
         return ""
     moment = datetime(1970, 1, 1, tzinfo=timezone.utc) + timedelta(milliseconds=milliseconds)
     local = moment.astimezone(zone)
-    forms = [moment.isoformat(), local.isoformat(),
-             moment.astimezone(timezone(-timedelta(hours=9, minutes=30))).isoformat()]
+    forms = [moment.isoformat(), local.isoformat(), moment.astimezone(rng.choice(offsets)).isoformat()]
     if local.replace(fold=0).utcoffset() == local.replace(fold=1).utcoffset():
         forms.append(local.replace(tzinfo=None).isoformat(" "))
     return rng.choice(forms)
 
 
-def write_town(rng, zone, lamps):
+def write_town(rng, zone, offsets, lamps):
     windows = [[name, *window] for name in SCHEDULES for window in SCHEDULES[name]]
-    outages = [[lamp.name, write_time(rng, a, zone), write_time(rng, b, zone)]
+    outages = [[lamp.name, write_time(rng, a, zone, offsets), write_time(rng, b, zone, offsets)]
                for lamp in lamps for a, b in lamp.outages]
-    refits = [[lamp.name, write_time(rng, second * 1000, zone), *fitting]
+    refits = [[lamp.name, write_time(rng, second * 1000, zone, offsets), *fitting]
               for lamp in lamps for second, fitting in lamp.refits.items()]
     rng.shuffle(refits)
     rng.shuffle(windows)
@@ -246,8 +247,8 @@ def check(zone_name, latitude, longitude, angle, middle_text):
     start, end = midnight - 2 * DAY, midnight + 3 * DAY
     lamps = make_lamps(rng, latitude, longitude, start, end)
 
-    write_zone(zone, start, end)
-    write_town(rng, zone, lamps)
+    offsets = write_zone(zone, start, end)
+    write_town(rng, zone, offsets, lamps)
     command = [os.environ["PROGRAM"], "--from", days[0], "--to", days[-1], "--angle", str(angle)]
     for name in ("zone", "schedules", "lamps", "outages", "refits"):
         command += [f"--{name}", f"{name}.csv"]
