@@ -803,3 +803,20 @@ test "a span of time isn't read as a UTC offset" with scenarios {
       == no_such_offset(:refits, "at", span, 2)
   })
 }
+
+fn left_open(line: Int) -> CommandResult {
+  reason = "the outage has no end, but another row with the same start has one"
+  refusal("outages.csv: {reason} (remove this row if the lamp was repaired), on line {line}")
+}
+
+test "a repaired lamp doesn't stay free for good, whatever the period" with scenarios {
+  open = "A,2026-10-24 20:00,"
+  ended = "A,2026-10-24 {each("20:00", "19:00Z")},2026-10-26 09:00"
+  date = each("2026-12-01", "2026-01-01")
+  with_tool(() => {
+    expect bill_with(:outages, "lamp,start,end\n{open}\n{ended}\n", date) == left_open(2)
+    expect bill_with(:outages, "lamp,start,end\n{ended}\n{open}\n", date) == left_open(3)
+    expect bill_with(:outages, "lamp,start,end\n{ended}\n", "2026-12-01").stdout
+      .ends_with(",1.451027,all lamps\n")
+  })
+}
