@@ -8,6 +8,7 @@ import ./bill { Decimals, Period }
 import ./dimming { Schedule }
 import ./fittings
 import ./inputs
+import ./outages
 import ./report
 import ./sun { Depression }
 
@@ -100,6 +101,11 @@ fn run(options: Options) {
   // No day is billed unless the zone file covers it.
   claim before report.write(_, _, _, period, _, _) {
     every day in period.first..=period.last { inputs.zone_file_covers(day) }
+  }
+
+  // No lamp is left out for good by an outage that's also listed as ended.
+  claim before report.write(lamps, _, _, _, _, _) {
+    every lamp in lamps { outages.agree_on_repairs(lamp.outages) }
   }
 
   // No dimming window is lost under a name that no lamp ever has.

@@ -820,3 +820,29 @@ test "a repaired lamp doesn't stay free for good, whatever the period" with scen
       .ends_with(",1.451027,all lamps\n")
   })
 }
+
+test "other overlaps and repeats are billed, at any of the zone's offsets" with scenarios {
+  zone = """
+    from,offset
+    2026-01-01,-05:00
+    2026-03-08T07:00Z,-04:00
+    2026-11-01T06:00Z,-05:00
+    2027-01-01,unknown
+    """
+  rows = """
+    lamp,start,end
+    A,2026-12-01 02:00-04:00,2026-12-01 08:00+00:00
+    A,2026-12-01 22:00-05:00,
+    A,2026-12-01 22:00,
+    A,2026-12-01 22:00:01,2026-12-01 23:00
+    """
+  with_tool(() => {
+    write_file("lamps.csv", "lamp,latitude,longitude,watts,schedule\nA,40.7,-74,100,\n")
+    write_file("zone.csv", "{zone}\n")
+    write_file("schedules.csv", "schedule,from,to,percent\n")
+    write_file("outages.csv", "{rows}\n")
+    write_file("refits.csv", "lamp,at,watts,schedule\nA,2026-12-01 17:00Z,24,\n")
+    expect run_command("{all_files} --from 2026-12-01 --to 2026-12-01 --angle 6")
+      == one_day("2026-12-01,06:30:18,16:59:41", "9.5102,0.570626", "refitted")
+  })
+}

@@ -4,6 +4,18 @@ import ./timeline { Timeline }
 // The power was off from `start` up to, but not including, `end`.
 pub data Outage { start: Int, end: Int } where start <= end
 
+// Whether the outage has no end, so the lamp is still out.
+pub fn Outage.is_open(self) -> Bool { @end == Int.max_value() }
+
+// Whether outages that start in the same second are either all open or all ended.
+pub spec fn agree_on_repairs(outages: [Outage]) -> Bool {
+  every one in outages {
+    every other in outages {
+      if one.start == other.start { one.is_open() == other.is_open() }
+    }
+  }
+}
+
 pub spec fn is_unpowered(outages: [Outage], second: Int) -> Bool {
   any outage in outages { outage.start <= second < outage.end }
 }
