@@ -23,6 +23,7 @@ There are none.
 17. `--decimals 6` gives the same report as leaving it out.
 18. Every line below a header that isn't blank is read as its own row, or the run is refused.
 19. No outage or refit is read by an offset that's neither UTC nor in the zone file.
+20. No report is printed if a lamp has both an open and an ended outage that start in the same second.
 
 ## Other rules
 - Time is counted in whole seconds. An outage with a fraction of a second is widened to whole seconds, and leap seconds are ignored.
@@ -30,6 +31,7 @@ There are none.
 - An outage's time needs a time of day. A date alone is refused, since it could mean either end of that day.
 - The zone's offsets are those in its `offset` column, and not one that only says when a change happens, in `from`. Offsets are compared by value, so `+01:00:00` is `+01:00`, and `-00:00:00` is refused as `-00:00` is. The zone file itself may still have `-00:00`.
 - An outage for a lamp that isn't listed is refused, even if it's outside the period. So is one that ends before it starts, and a lamp whose schedule isn't listed.
+- An open outage that's also listed as ended, even at the moment that it starts, is only reported once each row of its file is right by itself. Of several, the first open row in the file is named.
 - A refit's time may end in a decimal point and zeros, as a clock change's may, since that's still a whole second. One at 24:00 belongs to the day that begins.
 - Refits that clash, by being at one moment or by removing a lamp that isn't there, are only reported once each row of their file is right by itself. Of several clashes, the earliest in time is named.
 - Of several schedules that no lamp uses, the first in the file is named. That, and a period that the zone file doesn't cover, are only reported once the files have no other mistake, such as a lamp whose schedule isn't listed.

@@ -82,6 +82,10 @@ the `offset` of any row of the zone file, in force then or not, and `-00:00` is 
 span that ends like one of the zone's offsets can't be noticed:** where the zone has `-05:00`,
 `02:00-05:00` is still 02:00 at that offset.
 
+When a lamp is repaired, fill in its outage's `end`, or replace the row. An outage with no end is
+refused if that lamp has one with an end that starts in the same second, whatever the period. **A row
+with another start doesn't end an open outage,** so the lamp stays free until the open row is mended.
+
 **`--refits`: `lamp,at,watts,schedule`.** From the moment `at` until its next refit, the lamp has
 those watts and that schedule, which are written as in the lamps' file. So an empty `schedule` means
 no dimming, and `none` removes the lamp. Its place never changes, and its outages carry on.

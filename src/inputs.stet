@@ -7,7 +7,7 @@ import ./bill { Lamp, Period }
 import ./clocks { ClockTime, Clocks, Offset }
 import ./dimming { Percent, Schedule, Window }
 import ./fittings { Fitting, Fittings, Power, Watts, ever_has_schedule, schedule_names }
-import ./outages { Outage, is_unpowered }
+import ./outages { Outage, agree_on_repairs, is_unpowered }
 import ./sun { Latitude, Longitude, Place }
 import ./timeline { Change, Timeline }
 import ./written_time {
@@ -525,6 +525,9 @@ spec fn OutageRow.stands_for(self, outage: Outage, clocks: Clocks) -> Bool {
     }
 }
 
+// Which lamp went out, and when.
+data Onset { lamp: Text, second: Int }
+
 // Gives each lamp its outages.
 pub fn read_outages(text: Str, clocks: Clocks, edit lamps: Map<Text, Lamp>) {
   claim if succeeds { has_decoded<OutageRow>(rows_in(text)) }
@@ -545,14 +548,38 @@ pub fn read_outages(text: Str, clocks: Clocks, edit lamps: Map<Text, Lamp>) {
       }
   }
 
+  claim if succeeds {
+    every name, lamp in lamps {
+      if (old lamps).get(name) is some(was) and was.outages.is_empty() {
+        agree_on_repairs(lamp.outages)
+      }
+    }
+  }
+
   claim lamps.keys() == (old lamps).keys()
 
   zone_offsets = clocks.all_offsets()
-  each_row<OutageRow>(text, (row, _) => {
+  var open_lines = Map<Onset, Int>(), ended = Set<Onset>()
+  each_row<OutageRow>(text, (row, line) => {
     edit lamp = lamps.get(row.lamp) else fail unlisted(row.lamp)
-    lamp.outages.push(read_outage(row, clocks, zone_offsets))
+    outage = read_outage(row, clocks, zone_offsets)
+    lamp.outages.push(outage)
+
+    onset = Onset { lamp: row.lamp, second: outage.start }
+    if not outage.is_open() {
+      ended.add(onset)
+    } else if not open_lines.has(onset) {
+      open_lines[onset] = line
+    }
   })
+
+  for onset, line in open_lines {
+    if ended.has(onset) { fail BadRow { message: left_open }.on_line(line) }
+  }
 }
+
+const left_open = "the outage has no end, but another row with the same start has one"
+  + " (remove this row if the lamp was repaired)"
 
 fn unlisted(lamp: Str) -> BadRow { BadRow { message: "--lamps has no lamp \"{lamp}\"" } }
 
