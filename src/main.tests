@@ -846,3 +846,18 @@ test "other overlaps and repeats are billed, at any of the zone's offsets" with 
       == one_day("2026-12-01,06:30:18,16:59:41", "9.5102,0.570626", "refitted")
   })
 }
+
+test "an invisible character doesn't bill a lamp twice, or hide it from its outages"
+    with scenarios {
+  lamps = "lamp,latitude,longitude,watts,schedule\nA,51.5,0,100,\nA\u{200b},51.5,0,100,\n"
+  rows: List<Text> = [
+    "lamp,start\u{200b},end,cause",
+    "A\u{200b},2026-10-24 02:00,2026-10-24 03:00,\"storm, then flood\"",
+    "\u{2060} A \u{feff},2026-10-24 20:00\u{200b},2026-10-24 23:00,\"\"\"\"",
+  ]
+  with_tool(() => {
+    expect bill_with(:lamps, lamps) == refusal(`lamps.csv: the lamp "A" is listed twice, on line 3`)
+    expect bill_with(:outages, "{rows.join("\n")}\n")
+      == one_day("2026-10-24,07:04:57,18:22:32", "8.7069,0.870694")
+  })
+}
