@@ -323,6 +323,32 @@ test "a no-break space after a name doesn't make another schedule or lamp" {
   expect lamp_mistake("{each("\u{a0}", "\u{200b}")},0,0,1,") == "the lamp has no name, on line 2"
 }
 
+const unseen: List<Text> = [
+  "\u{200b}",
+  "\u{200c}",
+  "\u{200d}",
+  "\u{2060}",
+  "\u{feff}",
+  "\u{ad}",
+  " ",
+]
+
+test "any mix of spaces and invisible characters is ignored around a name, but not inside it" {
+  mix = "{unseen[each(0..unseen.size)]}{unseen[each(0..unseen.size)]}"
+  for name in ["{mix}é", "é{mix}"] {
+    expect lamp_mistake("é,0,0,1,\n{name},0,0,1,") == `the lamp "é" is listed twice, on line 3`
+    expect schedule_mistake("é,22:00,23:00,50\n{name},22:00,23:00,0")
+      == `the schedule "é" has windows that overlap, on line 3`
+  }
+
+  expect lamp_mistake("{mix},0,0,1,") == "the lamp has no name, on line 2"
+  expect lamps_of("ab,0,0,1,{mix}\n{mix}\na{mix}b,0,0,1,").keys() == ["ab", "a{mix}b"]
+}
+
+test "names that only look alike are different lamps" {
+  expect lamps_of("A,0,0,1,\n\u{410},0,0,1,\n\u{e9},0,0,1,\ne\u{301},0,0,1,").size == 4
+}
+
 test "a line of spaces, or two ignored columns with one name, isn't a mistake" {
   row = "a,1970-01-01 00:01,1970-01-01 00:02"
   text = each(

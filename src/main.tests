@@ -165,7 +165,8 @@ fn expect_same_report(file: ExampleFile, rows: [List<Text>]) {
   })
 }
 
-const spaces: List<Text> = [" ", "\t", "\u{a0}", "\u{2009}", "\u{202f}", "\u{3000} "]
+const invisible = "\u{200b} \u{200c}\u{200d}\u{a0}\u{2060}\u{feff}\t\u{ad}"
+const spaces: List<Text> = [" ", "\t", "\u{a0}", "\u{2009}", "\u{202f}", "\u{3000} ", invisible]
 
 test "no kind of space around any cell changes the report" with scenarios {
   (file, space) = (each(ExampleFile.all), spaces[each(0..spaces.size)])
@@ -179,7 +180,7 @@ test "no blank row, wherever it is and however wide, changes the report" with sc
   file = each(ExampleFile.all)
   var rows = file.rows()
   width = each(1, rows[0].size, rows[0].size + 1)
-  rows.insert(each(0..=rows.size), List.filled(width, Text(each("", " ", "\u{a0}"))))
+  rows.insert(each(0..=rows.size), List.filled(width, Text(each("", " ", "\u{a0}", invisible))))
   expect_same_report(file, rows)
 }
 
