@@ -35,7 +35,7 @@ There are none.
 - A refit's time may end in a decimal point and zeros, as a clock change's may, since that's still a whole second. One at 24:00 belongs to the day that begins.
 - Refits that clash, by being at one moment or by removing a lamp that isn't there, are only reported once each row of their file is right by itself. Of several clashes, the earliest in time is named.
 - Of several schedules that no lamp uses, the first in the file is named. That, and a period that the zone file doesn't cover, are only reported once the files have no other mistake, such as a lamp whose schedule isn't listed.
-- Columns may be in any order or case. Other columns, blank rows and spaces of any kind around a cell are ignored. A quoted cell has to have its spaces inside the quotes. The names of lamps and schedules have to match exactly.
+- Columns may be in any order or case. Other columns, blank rows and spaces of any kind around a cell are ignored. The six invisible characters that README.md lists count as spaces, so a row with nothing else is blank, and a name is printed without any that were around it. A quoted cell has to have its spaces inside the quotes. The names of lamps and schedules have to match exactly.
 - Lines end in LF or CR LF, and are numbered by those. A lone CR is refused, even in quotes, since an editor may show it as a line break.
 - A lamp's name can't be blank or have a control character. One that a spreadsheet would run as a formula is printed after a `'`, and so is such a part of a name after a comma or a semicolon.
 - Lamps are reported in the order of their file. A day with two dusks or dawns lists both, with a space between them.

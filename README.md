@@ -36,6 +36,10 @@ A cell with a `"` in it has to be in quotes, with that `"` doubled, so a ditto m
 Each row is one line, even the header or a blank row. A cell that runs over a line break is refused,
 even in a column that's ignored, so keep notes on one line.
 
+Spaces around a cell or a column's name are ignored, and so are the invisible characters U+200B,
+U+200C, U+200D, U+2060, U+FEFF and U+00AD, in any mix. Inside a name they count. **Names that only
+look alike are different lamps,** and each is billed, as with two ways of encoding an accent.
+
 A file needn't end with a line break, so **one that was cut short can't always be noticed.** It may
 have lost whole rows, or end in what reads as a lamp with no schedule or an outage with no end.
 

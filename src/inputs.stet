@@ -40,9 +40,10 @@ spec fn below_header(rows: [List<List<u8>>]) -> List<List<List<u8>>> {
   if is_blank_row(first) { below_header(rows[1..]) } else { rows[1..] }
 }
 
+// The standard blanks lack the soft hyphen.
 spec fn is_blank_row(cells: [List<u8>]) -> Bool {
   every cell in cells {
-    every char in utf8_chars(cell) { is_blank_char(char) }
+    every char in utf8_chars(cell) { is_blank_char(char) or char == 0xad }
   }
 }
 
@@ -79,6 +80,15 @@ fn runs_over(line: Int) -> Mistake {
   Mistake { message: "a quote isn't closed, on line {line} ({advice})" }
 }
 
+// Spaces are ignored around a cell, and so are the invisible characters that come with pasted text.
+fn is_padding(char: Char) -> Bool {
+  char.is_space() or char is '\u{200b}'..='\u{200d}' | '\u{2060}' | '\u{feff}' | '\u{ad}'
+}
+
+fn trim(cell: Str) -> Str { unicode.trim_where(cell, is_padding) }
+
+fn are_blank(cells: [Text]) -> Bool { cells.all(cell => cell.chars.all(is_padding)) }
+
 // Returns the names of the columns, and the position of the line below them. There are no names if
 // the whole file is blank.
 fn read_header(lines: [Str]) -> (List<Text>, Int) {
@@ -91,8 +101,8 @@ fn read_header(lines: [Str]) -> (List<Text>, Int) {
     invariant below_header(rows[at..]) == below_header(rows)
 
     cells = split_line(text, at + 1)
-    if cells.all(cell => cell.is_blank()) { continue }
-    return (cells.map(name => unicode.trim(name).lower_ascii()), at + 1)
+    if are_blank(cells) { continue }
+    return (cells.map(name => trim(name).lower_ascii()), at + 1)
   }
 
   ([], lines.size)
@@ -115,7 +125,7 @@ fn find_columns<T: csv.Csv>(header: [Text]) -> List<Int> {
 fn decode_row<T: csv.Csv + Owned>(row: List<Text>, columns: [Int], line: Int) -> T {
   var out = csv.Writer.for_programs(',')
   out.write_row(csv.column_names<T>())
-  out.write_row(columns.map(at => Text(unicode.trim(row[at]))))
+  out.write_row(columns.map(at => Text(trim(row[at]))))
   trimmed = out.take_text()
 
   var reader = csv.named_reader(trimmed, ',')
@@ -142,7 +152,7 @@ fn each_row<T: csv.Csv + Owned>(text: Str, handle: fn(T, Int) fails BadRow) {
     line = at + 1
     cells = split_line(lines[at], line)
     prove csv.has_same_cells([cells], [rows_in(text)[at - first]])
-    if cells.all(cell => cell.is_blank()) { continue }
+    if are_blank(cells) { continue }
     if cells.size != header.size { fail csv.ParseError { line, kind: :wrong_cell_count } }
 
     row = decode_row<T>(cells, columns, line)
@@ -468,7 +478,7 @@ pub fn read_lamps(text: Str, schedules: Map<Text, Schedule>) -> Map<Text, Lamp> 
   var lamps = Map<Text, Lamp>()
   each_row<LampRow>(text, (row, _) => {
     watts = read_watts(row.watts)
-    if row.lamp.is_blank() { fail BadRow { message: "the lamp has no name" } }
+    if row.lamp.is_empty() { fail BadRow { message: "the lamp has no name" } }
     if row.lamp.chars.any(char => char.is_unsafe_to_print()) {
       fail BadRow { message: "the lamp's name has a control character" }
     }
