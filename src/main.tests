@@ -862,3 +862,15 @@ test "an invisible character doesn't bill a lamp twice, or hide it from its outa
       == one_day("2026-10-24,07:04:57,18:22:32", "8.7069,0.870694")
   })
 }
+
+fn not_utf8(file: ExampleFile, line: Int) -> CommandResult {
+  refusal("{file.path}: it isn't UTF-8 text, on line {line} (save the file as UTF-8)")
+}
+
+test "a note that isn't UTF-8 is refused with its line" with scenarios {
+  var contents = copy "lamp,start,end,cause\nA,2026-10-24 20:00,,by the caf".bytes
+  contents.append([0xe9, '\n'])
+  with_tool(() => {
+    expect bill_with(:outages, contents) == not_utf8(:outages, 2)
+  })
+}
