@@ -874,3 +874,19 @@ test "a note that isn't UTF-8 is refused with its line" with scenarios {
     expect bill_with(:outages, contents) == not_utf8(:outages, 2)
   })
 }
+
+// An accent from another encoding, a character that's cut short, and half of a UTF-16 pair.
+const bad_bytes: List<List<u8>> = [[0xe9], [0xe2, 0x80], [0xed, 0xa0, 0x80]]
+
+test "in any file, the first line that isn't UTF-8 is named" with scenarios {
+  (file, line_end) = (each(ExampleFile.all), each("\n", "\r\n"))
+  bad = bad_bytes[each(0..bad_bytes.size)]
+  var lines = "\u{a0}\n\n{file.contents}".lines().map(line => copy line.bytes)
+  first = each(0..lines.size)
+  lines[first] = if each(false, true) { bad + lines[first] } else { lines[first] + bad }
+  for edit later in lines[first + 1..] { later.extend(bad) }
+  with_tool(() => {
+    write_file(file.path, lines.join(line_end.bytes))
+    expect run_command("{all_files} {october}") == not_utf8(file, first + 1)
+  })
+}
