@@ -32,6 +32,7 @@ it is. Output that can't be written exits with 3.
 
 ## The files
 Each is UTF-8 CSV, with a header that has all of the columns below. example/ has one of each.
+A file that isn't UTF-8 is refused, and the message names the first line with a wrong byte.
 A cell with a `"` in it has to be in quotes, with that `"` doubled, so a ditto mark is `""""`.
 Each row is one line, even the header or a blank row. A cell that runs over a line break is refused,
 even in a column that's ignored, so keep notes on one line.

@@ -27,6 +27,14 @@ data BadRow { message: Text }
 
 fn BadRow.on_line(self, line: Int) -> Mistake { Mistake { message: "{@message}, on line {line}" } }
 
+// Returns a file's bytes as text, or names the first line that isn't UTF-8.
+pub fn as_text(bytes: [u8]) -> Str {
+  if bytes.utf8() is some(text) { return text }
+  at = bytes.find_invalid_utf8() else panic("the bytes aren't UTF-8")
+  line = bytes[..at].count(byte => byte == '\n') + 1
+  fail Mistake { message: "it isn't UTF-8 text, on line {line} (save the file as UTF-8)" }
+}
+
 // The cells of each line of a file. A row is one line, whatever quotes it has.
 spec fn lines_in(text: [u8]) -> List<List<List<u8>>> {
   csv.without_bom(text, true).line_list().map(line => csv.cells_of(line, ','))

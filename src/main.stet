@@ -33,13 +33,14 @@ Options is cli.Cli {
 type Failure = bad_input(Text) | write_failed(Text)
 
 fn load<T: Owned, E: Shown>(file: cli.File, parse: fn(Str) -> T fails E) -> T {
-  text = io.read_text(file.path()) catch e { fail Failure.bad_input("{e.unquoted()}") }
+  bytes = io.read(file.path()) catch e { fail Failure.bad_input("{e.unquoted()}") }
+  text = inputs.as_text(bytes) catch e { fail Failure.bad_input("{file.text()}: {e}") }
   parse(text) catch e { fail Failure.bad_input("{file.text()}: {e}") }
 }
 
 // Whether `text` is what reading the file gave.
 spec fn was_read(file: cli.File, text: Str) -> Bool {
-  any io.read_text(path, _) returned contents { path == file.path() and contents == text }
+  any io.read(path, _) returned contents { path == file.path() and contents == text.bytes }
 }
 
 fn run(options: Options) {
