@@ -543,9 +543,6 @@ spec fn OutageRow.stands_for(self, outage: Outage, clocks: Clocks) -> Bool {
     }
 }
 
-// Which lamp went out, and when.
-data Onset { lamp: Text, second: Int }
-
 // Gives each lamp its outages.
 pub fn read_outages(text: Str, clocks: Clocks, edit lamps: Map<Text, Lamp>) {
   claim if succeeds { has_decoded<OutageRow>(rows_in(text)) }
@@ -577,27 +574,35 @@ pub fn read_outages(text: Str, clocks: Clocks, edit lamps: Map<Text, Lamp>) {
   claim lamps.keys() == (old lamps).keys()
 
   zone_offsets = clocks.all_offsets()
-  var open_lines = Map<Onset, Int>(), ended = Set<Onset>()
+  var open_lines = Map<Text, Map<Int, Int>>()
   each_row<OutageRow>(text, (row, line) => {
     edit lamp = lamps.get(row.lamp) else fail unlisted(row.lamp)
     outage = read_outage(row, clocks, zone_offsets)
     lamp.outages.push(outage)
-
-    onset = Onset { lamp: row.lamp, second: outage.start }
-    if not outage.is_open() {
-      ended.add(onset)
-    } else if not open_lines.has(onset) {
-      open_lines[onset] = line
+    if outage.is_open() {
+      edit by_start = open_lines.get_or_insert(row.lamp, Map())
+      if not by_start.has(outage.start) { by_start[outage.start] = line }
     }
   })
 
-  for onset, line in open_lines {
-    if ended.has(onset) { fail BadRow { message: left_open }.on_line(line) }
+  if first_left_open(lamps, open_lines) is some(line) {
+    reason = "the outage has no end, but another row with the same start has one"
+    fail BadRow { message: "{reason} (remove this row if the lamp was repaired)" }.on_line(line)
   }
 }
 
-const left_open = "the outage has no end, but another row with the same start has one"
-  + " (remove this row if the lamp was repaired)"
+// Returns the first line with an open outage that its lamp also has with an end. `open_lines` has
+// the first line of each open outage, by its lamp and its start.
+fn first_left_open(lamps: Map<Text, Lamp>, open_lines: Map<Text, Map<Int, Int>>) -> Int? {
+  var lines = List<Int>()
+  for name, by_start in open_lines {
+    for outage in lamps[name].outages {
+      if not outage.is_open() and by_start.get(outage.start) is some(line) { lines.push(line) }
+    }
+  }
+
+  lines.min()
+}
 
 fn unlisted(lamp: Str) -> BadRow { BadRow { message: "--lamps has no lamp \"{lamp}\"" } }
 
