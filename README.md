@@ -145,18 +145,21 @@ The proofs are about runs that don't crash, and they rely on the claims of Stet'
 - An outage goes to the lamp that its row names and to no other. It covers all of the written time,
   widened to whole seconds, and no more.
 - An outage that ends in an earlier second than it starts is refused. Valid times are accepted if
-  the end is in a later second, or is empty.
+  the end is in a later second, or is empty, so far as that row goes.
+- No report is printed if a lamp has both an open and an ended outage that start in the same second.
 - A refit goes to the lamp that its row names and to no other, at the whole second that's written.
   It changes nothing about that lamp but its watts and schedule, or whether it's there.
 - A time with an offset is the second at which clocks with that offset showed it. A local time is
   accepted if, and only if, the clocks showed it exactly once.
+- No outage or refit is read by an offset that's neither UTC nor in the zone file, or by `-00:00`.
 - No schedule has two levels for one time.
 - A report is printed only if every dimming window is under a schedule that the row of some lamp or
   refit names.
 
 These proofs leave out one step: matching a row's cells to the columns, trimming them, and reading
 their numbers. That's only tested. So are reading the options, the order of the lamps, the other
-refusals (such as of refits that clash) and their messages, and that a run with no mistake is accepted.
+refusals (such as of refits that clash), every refusal's message and the line that it names, and that
+a run with no mistake is accepted.
 
 **Billing a lamp.** These are proved of its six-decimal bill, for any lamp, zone, angle and period:
 - A second inside any of the lamp's outages costs nothing, and nor does one in daylight or while

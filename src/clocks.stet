@@ -25,13 +25,17 @@ pub spec fn Clocks.has_offset(self, offset: Int) -> Bool {
   @offsets.first == offset or any change in @offsets.changes { change.value == offset }
 }
 
-pub fn Clocks.all_offsets(self) -> Set<Int> {
-  claim every offset: Int { result.has(offset) == @has_offset(offset) }
+// Clocks with their offsets in a set, since a zone may have thousands of changes to look through.
+pub type IndexedClocks { pub readonly clocks: Clocks, pub readonly offsets: Set<Int> }
+  claim every offset: Int { @offsets.has(offset) == @clocks.has_offset(offset) }
 
-  var all = Set<Int>()
-  all.add(@offsets.first)
-  for change in @offsets.changes { all.add(change.value) }
-  all
+pub fn Clocks.indexed(self) -> IndexedClocks {
+  claim identical(result.clocks, self)
+
+  var offsets = Set<Int>()
+  offsets.add(@offsets.first)
+  for change in @offsets.changes { offsets.add(change.value) }
+  IndexedClocks { clocks: self, offsets }
 }
 
 // What the clocks show. They then tick evenly, on the same day, up to the second `until`.

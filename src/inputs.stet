@@ -4,7 +4,7 @@ import csv
 import time
 import unicode
 import ./bill { Lamp, Period }
-import ./clocks { ClockTime, Clocks, Offset }
+import ./clocks { ClockTime, Clocks, IndexedClocks, Offset }
 import ./dimming { Percent, Schedule, Window }
 import ./fittings { Fitting, Fittings, Power, Watts, ever_has_schedule, schedule_names }
 import ./outages { Outage, agree_on_repairs, is_unpowered }
@@ -48,11 +48,13 @@ spec fn below_header(rows: [List<List<u8>>]) -> List<List<List<u8>>> {
   if is_blank_row(first) { below_header(rows[1..]) } else { rows[1..] }
 }
 
-// The standard blanks lack the soft hyphen.
 spec fn is_blank_row(cells: [List<u8>]) -> Bool {
-  every cell in cells {
-    every char in utf8_chars(cell) { is_blank_char(char) or char == 0xad }
-  }
+  every cell in cells { is_blank_cell(cell) }
+}
+
+// The standard blanks lack the soft hyphen.
+spec fn is_blank_cell(cell: [u8]) -> Bool {
+  every char in utf8_chars(cell) { is_blank_char(char) or char == 0xad }
 }
 
 // Whether each row that isn't blank has been decoded. The readers' claims go on from there, and say
@@ -90,12 +92,24 @@ fn runs_over(line: Int) -> Mistake {
 
 // Spaces are ignored around a cell, and so are the invisible characters that come with pasted text.
 fn is_padding(char: Char) -> Bool {
+  claim result == (is_blank_char(Int(char)) or Int(char) == 0xad)
+
   char.is_space() or char is '\u{200b}'..='\u{200d}' | '\u{2060}' | '\u{feff}' | '\u{ad}'
 }
 
 fn trim(cell: Str) -> Str { unicode.trim_where(cell, is_padding) }
 
-fn are_blank(cells: [Text]) -> Bool { cells.all(cell => cell.chars.all(is_padding)) }
+fn is_all_padding(cell: Str) -> Bool {
+  claim result == is_blank_cell(cell)
+
+  for char in cell.chars {
+    invariant is_blank_cell(cell) == is_blank_cell(_rest)
+
+    if not is_padding(char) { return false }
+  }
+
+  true
+}
 
 // Returns the names of the columns, and the position of the line below them. There are no names if
 // the whole file is blank.
@@ -109,7 +123,10 @@ fn read_header(lines: [Str]) -> (List<Text>, Int) {
     invariant below_header(rows[at..]) == below_header(rows)
 
     cells = split_line(text, at + 1)
-    if are_blank(cells) { continue }
+    prove rows[at..].first() == rows[at] and rows[at..][1..] == rows[at + 1..]
+    prove csv.has_same_cells([cells], [rows[at]])
+    prove is_blank_row(rows[at]) == every cell in cells { is_blank_cell(cell) }
+    if cells.all(cell => is_all_padding(cell)) { continue }
     return (cells.map(name => trim(name).lower_ascii()), at + 1)
   }
 
@@ -160,7 +177,7 @@ fn each_row<T: csv.Csv + Owned>(text: Str, handle: fn(T, Int) fails BadRow) {
     line = at + 1
     cells = split_line(lines[at], line)
     prove csv.has_same_cells([cells], [rows_in(text)[at - first]])
-    if are_blank(cells) { continue }
+    if cells.all(cell => is_all_padding(cell)) { continue }
     if cells.size != header.size { fail csv.ParseError { line, kind: :wrong_cell_count } }
 
     row = decode_row<T>(cells, columns, line)
@@ -573,11 +590,19 @@ pub fn read_outages(text: Str, clocks: Clocks, edit lamps: Map<Text, Lamp>) {
 
   claim lamps.keys() == (old lamps).keys()
 
-  zone_offsets = clocks.all_offsets()
+  zone = clocks.indexed()
   var open_lines = Map<Text, Map<Int, Int>>()
   each_row<OutageRow>(text, (row, line) => {
+    invariant every name, listed in lamps {
+      if (old lamps).get(name) is some(was) and was.outages.is_empty() {
+        every outage in listed.outages {
+          if outage.is_open() { has_line(open_lines, name, outage.start) }
+        }
+      }
+    }
+
     edit lamp = lamps.get(row.lamp) else fail unlisted(row.lamp)
-    outage = read_outage(row, clocks, zone_offsets)
+    outage = read_outage(row, zone)
     lamp.outages.push(outage)
     if outage.is_open() {
       edit by_start = open_lines.get_or_insert(row.lamp, Map())
@@ -591,12 +616,38 @@ pub fn read_outages(text: Str, clocks: Clocks, edit lamps: Map<Text, Lamp>) {
   }
 }
 
+spec fn has_line(open_lines: Map<Text, Map<Int, Int>>, lamp: Text, start: Int) -> Bool {
+  open_lines.get(lamp) is some(by_start) and by_start.has(start)
+}
+
 // Returns the first line with an open outage that its lamp also has with an end. `open_lines` has
 // the first line of each open outage, by its lamp and its start.
 fn first_left_open(lamps: Map<Text, Lamp>, open_lines: Map<Text, Map<Int, Int>>) -> Int? {
+  claim if result is none {
+    every name, lamp in lamps {
+      every outage in lamp.outages {
+        if has_line(open_lines, name, outage.start) { outage.is_open() }
+      }
+    }
+  }
+
   var lines = List<Int>()
   for name, by_start in open_lines {
-    for outage in lamps[name].outages {
+    invariant if lines.is_empty() {
+      every other, lamp in lamps {
+        every outage in lamp.outages {
+          if not _rest.has(other) and has_line(open_lines, other, outage.start) { outage.is_open() }
+        }
+      }
+    }
+
+    spec before = lines.size
+    for at, outage in lamps[name].outages {
+      invariant lines.size >= before
+      invariant if lines.is_empty() {
+        every seen in lamps[name].outages[..at] { seen.is_open() or not by_start.has(seen.start) }
+      }
+
       if not outage.is_open() and by_start.get(outage.start) is some(line) { lines.push(line) }
     }
   }
@@ -607,13 +658,12 @@ fn first_left_open(lamps: Map<Text, Lamp>, open_lines: Map<Text, Map<Int, Int>>)
 fn unlisted(lamp: Str) -> BadRow { BadRow { message: "--lamps has no lamp \"{lamp}\"" } }
 
 // A second that had no power for any part of it is out. With no end, the lamp is still out.
-fn read_outage(row: OutageRow, clocks: Clocks, zone_offsets: Set<Int>) -> Outage {
-  proved require zone_offsets == clocks.all_offsets()
-  claim if succeeds { row.stands_for(result, clocks) }
+fn read_outage(row: OutageRow, zone: IndexedClocks) -> Outage {
+  claim if succeeds { row.stands_for(result, zone.clocks) }
   claim every start: Int {
     every end: Int {
-      if falls_in(row.start, clocks, start)
-          and (row.end.is_empty() or (falls_in(row.end, clocks, end) and start < end)) {
+      if falls_in(row.start, zone.clocks, start)
+          and (row.end.is_empty() or (falls_in(row.end, zone.clocks, end) and start < end)) {
         succeeds
       }
     }
@@ -621,16 +671,18 @@ fn read_outage(row: OutageRow, clocks: Clocks, zone_offsets: Set<Int>) -> Outage
 
   claim every start: Int {
     every end: Int {
-      if falls_in(row.start, clocks, start) and falls_in(row.end, clocks, end) and end < start {
+      if falls_in(row.start, zone.clocks, start)
+          and falls_in(row.end, zone.clocks, end)
+          and end < start {
         fails
       }
     }
   }
 
-  (start, start_fraction) = read_time("start", row.start, clocks, zone_offsets)
+  (start, start_fraction) = read_time("start", row.start, zone)
   if row.end.is_empty() { return Outage { start, end: Int.max_value() } }
 
-  (end, end_fraction) = read_time("end", row.end, clocks, zone_offsets)
+  (end, end_fraction) = read_time("end", row.end, zone)
   if end < start or (end == start and end_fraction < start_fraction) {
     fail BadRow { message: "the outage ends before it starts" }
   }
@@ -638,25 +690,23 @@ fn read_outage(row: OutageRow, clocks: Clocks, zone_offsets: Set<Int>) -> Outage
   Outage { start, end: if end_fraction.is_empty() { end } else { end + 1 } }
 }
 
-// Returns the second that a time falls in, and its fraction of that second. The zone's offsets are
-// gathered once for a whole file, since a zone may have thousands of changes.
-fn read_time(column: Str, cell: Str, clocks: Clocks, zone_offsets: Set<Int>) -> (Int, Text) {
-  proved require zone_offsets == clocks.all_offsets()
+// Returns the second that a time falls in, and its fraction of that second.
+fn read_time(column: Str, cell: Str, zone: IndexedClocks) -> (Int, Text) {
   claim if succeeds {
-    falls_in(cell, clocks, result.0) and result.1.is_empty() == not has_fraction(cell)
+    falls_in(cell, zone.clocks, result.0) and result.1.is_empty() == not has_fraction(cell)
   }
 
   claim if fails {
-    every second: Int { not falls_in(cell, clocks, second) }
+    every second: Int { not falls_in(cell, zone.clocks, second) }
   }
 
   stamp = Stamp.parse(cell) else fail misread(column, cell, "like 2026-03-29T22:30")
-  if not stamp.suits(zone_offsets) {
+  if not stamp.suits(zone.offsets) {
     reason = "a cell holds one time, and the zone has no such offset"
     fail BadRow { message: "{column}: {cell} can't be read, since {reason}" }
   }
 
-  second = stamp.second(clocks) catch unclear {
+  second = stamp.second(zone.clocks) catch unclear {
     fail BadRow { message: "{column}: {cell} {unclear.message}" }
   }
 
@@ -738,11 +788,11 @@ fn read_refit_rows(
     }
   }
 
-  zone_offsets = clocks.all_offsets()
+  zone = clocks.indexed()
   var refits = List<Refit>()
   each_row<RefitRow>(text, (row, line) => {
     if not lamps.has(row.lamp) { fail unlisted(row.lamp) }
-    change = read_refit(row, clocks, zone_offsets, schedules)
+    change = read_refit(row, zone, schedules)
     refits.push(Refit { lamp: row.lamp, change, line })
   })
 
@@ -751,14 +801,12 @@ fn read_refit_rows(
 
 fn read_refit(
   row: RefitRow,
-  clocks: Clocks,
-  zone_offsets: Set<Int>,
+  zone: IndexedClocks,
   schedules: Map<Text, Schedule>,
 ) -> Change<Fitting?> {
-  proved require zone_offsets == clocks.all_offsets()
-  claim if succeeds { row.stands_for(result, clocks, schedules) }
+  claim if succeeds { row.stands_for(result, zone.clocks, schedules) }
 
-  (at, fraction) = read_time("at", row.at, clocks, zone_offsets)
+  (at, fraction) = read_time("at", row.at, zone)
   if not fraction.is_empty() { fail misread("at", row.at, "a whole second") }
   Change { at, value: fitting_of(read_watts(row.watts), row.schedule, schedules) }
 }

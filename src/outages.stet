@@ -11,7 +11,7 @@ pub fn Outage.is_open(self) -> Bool { @end == Int.max_value() }
 pub spec fn agree_on_repairs(outages: [Outage]) -> Bool {
   every one in outages {
     every other in outages {
-      if one.start == other.start { one.is_open() == other.is_open() }
+      if one.start == other.start and one.end == Int.max_value() { other.end == one.end }
     }
   }
 }
