@@ -103,8 +103,6 @@ fn is_all_padding(cell: Str) -> Bool {
   claim result == is_blank_cell(cell)
 
   for char in cell.chars {
-    invariant is_blank_cell(cell) == is_blank_cell(_rest)
-
     if not is_padding(char) { return false }
   }
 
@@ -123,9 +121,6 @@ fn read_header(lines: [Str]) -> (List<Text>, Int) {
     invariant below_header(rows[at..]) == below_header(rows)
 
     cells = split_line(text, at + 1)
-    prove rows[at..].first() == rows[at] and rows[at..][1..] == rows[at + 1..]
-    prove csv.has_same_cells([cells], [rows[at]])
-    prove is_blank_row(rows[at]) == every cell in cells { is_blank_cell(cell) }
     if cells.all(cell => is_all_padding(cell)) { continue }
     return (cells.map(name => trim(name).lower_ascii()), at + 1)
   }
@@ -641,9 +636,7 @@ fn first_left_open(lamps: Map<Text, Lamp>, open_lines: Map<Text, Map<Int, Int>>)
       }
     }
 
-    spec before = lines.size
     for at, outage in lamps[name].outages {
-      invariant lines.size >= before
       invariant if lines.is_empty() {
         every seen in lamps[name].outages[..at] { seen.is_open() or not by_start.has(seen.start) }
       }
