@@ -216,23 +216,57 @@ test "a needed column that's there twice, or a row of the wrong width, is refuse
   })
 }
 
-// Bills one lamp in London, with these rows in the other files.
-fn bill_london(zone: Str, schedules: Str, from: Str, to: Str, outages: Str = "") -> CommandResult {
-  write_file("lamps.csv", "lamp,latitude,longitude,watts,schedule\nA,51.5074,-0.1278,70,night\n")
-  write_file("zone.csv", "from,offset\n{zone}\n")
-  write_file("schedules.csv", "schedule,from,to,percent\n{schedules}\n")
-  write_file("outages.csv", "lamp,start,end\n{outages}\n")
-  run_command("{files} --from {from} --to {to} --angle 6")
+const in_london = "51.5074,-0.1278"
+const night = "night,23:00,05:00,50"
+const night_and_part = "{night}\npart,00:00,05:00,0"
+const changes_in_2026 = "2026-03-29T01:00Z,+01:00\n2026-10-25T01:00Z,+00:00"
+const zone_for_2026 = "2026-01-01,+00:00\n{changes_in_2026}\n2027-01-01,unknown"
+
+// The rows below the header in each of a town's files.
+data Town {
+  lamps: Text,
+  zone: Text = zone_for_2026,
+  schedules: Text = "",
+  outages: Text = "",
+  refits: Text? = none,  // With none, --refits is left out.
+  replaced: (ExampleFile, List<u8>)? = none,
 }
 
-const night = "night,23:00,05:00,50"
-const changes_in_2026 = "2026-03-29T01:00Z,+01:00\n2026-10-25T01:00Z,+00:00"
+// Replaces one of the files, header and all.
+fn Town.with_file(self, file: ExampleFile, contents: [u8]) -> Town {
+  Town { ..self, replaced: (file, copy contents) }
+}
+
+// Runs the command on the town's files. With no `to`, it bills one day.
+fn Town.bill(self, from: Str, to: Str? = none, options: Str = "") -> CommandResult {
+  given = if @refits is none { files } else { all_files }
+  var outcome: CommandResult? = none
+  with_tool(() => {
+    write_file("lamps.csv", "lamp,latitude,longitude,watts,schedule\n{@lamps}\n")
+    write_file("zone.csv", "from,offset\n{@zone}\n")
+    write_file("schedules.csv", "schedule,from,to,percent\n{@schedules}\n")
+    write_file("outages.csv", "lamp,start,end\n{@outages}\n")
+    if @refits is some(rows) { write_file("refits.csv", "lamp,at,watts,schedule\n{rows}\n") }
+    if @replaced is some((file, contents)) { write_file(file.path, contents) }
+    outcome = run_command("{given} --from {from} --to {to else from} --angle 6 {options}")
+  })
+
+  outcome else panic("the scene ran")
+}
+
+fn one_dimmed_lamp() -> Town { Town { lamps: "A,{in_london},70,night", schedules: night } }
+
+// Each optional file is given, but has no rows.
+fn one_plain_lamp() -> Town { Town { lamps: "A,51.5,0,100,", refits: "" } }
+
+fn report_of(rows: Str) -> CommandResult {
+  CommandResult { stdout: "lamp,date,dawn,dusk,burn_hours,kwh,note\n{rows}\n" }
+}
 
 test "last year's zone file doesn't give a bill for this June" with scenarios {
-  with_tool(() => {
-    outcome = bill_london(",+00:00\n{changes_in_2026}", night, "2027-06-01", "2027-06-30")
-    expect outcome.exit_code == 2 and outcome.stdout == "" and outcome.stderr.contains("zone.csv")
-  })
+  town = Town { ..one_dimmed_lamp(), zone: ",+00:00\n{changes_in_2026}" }
+  outcome = town.bill("2027-06-01", "2027-06-30")
+  expect outcome.exit_code == 2 and outcome.stdout == "" and outcome.stderr.contains("zone.csv")
 }
 
 // London's clocks go forward and back at 01:00 UTC on these days.
@@ -266,17 +300,14 @@ test "a zone file gives the right bill for the days that it says it covers, and 
     ("2026-12-31", "2027-01-01", "Z"),
     ("2027-06-15", "2027-06-15", "+01:00"),
   )
-  with_tool(() => {
-    outcome = bill_london(rows.join("\n"), night, from, to)
-    if has_opening and has_closing and "{first_year}-01-01" <= from and to <= "{last_year}-12-31" {
-      expect outcome == CommandResult { stdout: bill_london(",{offset}", night, from, to).stdout }
-    } else {
-      expect outcome.exit_code == 2 and outcome.stdout == ""
-    }
-  })
+  outcome = Town { ..one_dimmed_lamp(), zone: rows.join("\n") }.bill(from, to)
+  if has_opening and has_closing and "{first_year}-01-01" <= from and to <= "{last_year}-12-31" {
+    unchanging = Town { ..one_dimmed_lamp(), zone: ",{offset}" }
+    expect outcome == CommandResult { stdout: unchanging.bill(from, to).stdout }
+  } else {
+    expect outcome.exit_code == 2 and outcome.stdout == ""
+  }
 }
-
-const zone_for_2026 = "2026-01-01,+00:00\n{changes_in_2026}\n2027-01-01,unknown"
 
 test "a period that the zone file doesn't cover is refused with both of its dates" with scenarios {
   (from, to) = each(
@@ -285,60 +316,60 @@ test "a period that the zone file doesn't cover is refused with both of its date
     ("2025-12-31", "2027-01-01"),
     ("2027-06-01", "2027-06-30"),
   )
-  with_tool(() => {
-    expect bill_london(zone_for_2026, night, from, to) == refusal(
-      "zone.csv: the file only covers the days from 2026-01-01 until just before 2027-01-01"
-    )
-  })
+  expect one_dimmed_lamp().bill(from, to) == refusal(
+    "zone.csv: the file only covers the days from 2026-01-01 until just before 2027-01-01"
+  )
 }
 
 test "a change with a mistyped year is refused" with scenarios {
-  with_tool(() => {
-    zone = zone_for_2026.replace("2026-10", "2062-10")
-    expect bill_london(zone, night, "2026-12-01", "2026-12-01") == refusal(
-      `zone.csv: from: must be dated from 2026-01-01 to 2027-01-01, but is "2062-10-25T01:00Z", on line 4`
-    )
-  })
-}
-
-// The report for lamp A on one day.
-fn one_day(date_and_sky: Str, figures: Str, note: Str = "") -> CommandResult {
-  rows = "A,{date_and_sky},{figures},{note}\nA,total,,,{figures},\n,total,,,{figures},all lamps\n"
-  CommandResult { stdout: "lamp,date,dawn,dusk,burn_hours,kwh,note\n{rows}" }
+  town = Town { ..one_dimmed_lamp(), zone: zone_for_2026.replace("2026-10", "2062-10") }
+  expect town.bill("2026-12-01") == refusal(
+    `zone.csv: from: must be dated from 2026-01-01 to 2027-01-01, but is "2062-10-25T01:00Z", on line 4`
+  )
 }
 
 test "a zone file may cover one day, with outages that run outside it" with scenarios {
-  zone = "2026-10-25,+01:00\n2026-10-25T01:00Z,+00:00\n2026-10-26,unknown"
-  outages = "A,2026-10-20 08:00,2026-10-25 00:30\nA,2026-10-25 22:00,2026-11-02 09:00"
-  with_tool(() => {
-    expect bill_london(zone, night, "2026-10-25", "2026-10-25", outages)
-      == one_day("2026-10-25,06:07:07,17:21:09", "11.2661,0.596127", "25-hour day")
-  })
+  town = Town {
+    ..one_dimmed_lamp(),
+    zone: "2026-10-25,+01:00\n2026-10-25T01:00Z,+00:00\n2026-10-26,unknown",
+    outages: "A,2026-10-20 08:00,2026-10-25 00:30\nA,2026-10-25 22:00,2026-11-02 09:00",
+  }
+
+  expected = """
+    A,2026-10-25,06:07:07,17:21:09,11.2661,0.596127,25-hour day
+    A,total,,,11.2661,0.596127,
+    ,total,,,11.2661,0.596127,all lamps
+    """
+  expect town.bill("2026-10-25") == report_of(expected)
 }
 
 test "a zone file may have no changes between its dates" with scenarios {
-  zone = "2027-06-01,+01:00\n2027-07-01,unknown"
-  with_tool(() => {
-    expect bill_london(
-      zone,
-      night,
-      "2027-06-15",
-      "2027-06-15",
-      "A,2027-06-15 22:30,2027-06-16 12:00",
-    ) == one_day("2027-06-15,03:55:18,22:06:59", "4.3052,0.164111")
-  })
+  town = Town {
+    ..one_dimmed_lamp(),
+    zone: "2027-06-01,+01:00\n2027-07-01,unknown",
+    outages: "A,2027-06-15 22:30,2027-06-16 12:00",
+  }
+
+  expected = """
+    A,2027-06-15,03:55:18,22:06:59,4.3052,0.164111,
+    A,total,,,4.3052,0.164111,
+    ,total,,,4.3052,0.164111,all lamps
+    """
+  expect town.bill("2027-06-15") == report_of(expected)
 }
 
 test "a window under a mistyped name isn't billed at full power" with scenarios {
-  with_tool(() => {
-    typed = "night,22:00,00:00,50\nnight,00:00,05:00,0"
-    expect bill_london(",+00:00", typed, "2026-12-01", "2026-12-01")
-      == one_day("2026-12-01,07:04:42,16:34:02", "9.5111,0.595777")
+  windows = "night,22:00,00:00,50\nnight,00:00,05:00,0"
+  typed = Town { ..one_dimmed_lamp(), zone: ",+00:00", schedules: windows }
+  expected = """
+    A,2026-12-01,07:04:42,16:34:02,9.5111,0.595777,
+    A,total,,,9.5111,0.595777,
+    ,total,,,9.5111,0.595777,all lamps
+    """
+  expect typed.bill("2026-12-01") == report_of(expected)
 
-    mistyped = "night,22:00,00:00,50\nNight,00:00,05:00,0"
-    expect bill_london(zone_for_2026, mistyped, "2026-12-01", "2026-12-01")
-      == refusal(`schedules.csv: no lamp uses the schedule "Night"`)
-  })
+  mistyped = Town { ..one_dimmed_lamp(), schedules: "night,22:00,00:00,50\nNight,00:00,05:00,0" }
+  expect mistyped.bill("2026-12-01") == refusal(`schedules.csv: no lamp uses the schedule "Night"`)
 }
 
 const schedule_names: List<Text> = ["night", "Night", "eco", ""]
@@ -376,34 +407,31 @@ test "a report is printed just when the lamps and the windows name the same sche
   })
 }
 
-// Bills lamps in London, each of which is given as a name and then its watts and schedule.
-fn bill_refits(
-  lamps: [(Str, Str)],
-  schedules: Str,
-  refits: [Str],
-  from: Str,
-  to: Str,
-  outages: Str = "",
-  options: Str = "",
-) -> CommandResult {
-  rows = lamps.map(((name, fitting)) => "{name},51.5074,-0.1278,{fitting}")
-  write_file("lamps.csv", "lamp,latitude,longitude,watts,schedule\n{rows.join("\n")}\n")
-  write_file("zone.csv", "from,offset\n{zone_for_2026}\n")
-  write_file("schedules.csv", "schedule,from,to,percent\n{schedules}\n")
-  write_file("outages.csv", "lamp,start,end\n{outages}\n")
-  write_file("refits.csv", "lamp,at,watts,schedule\n{refits.join("\n")}\n")
-  run_command("{all_files} --from {from} --to {to} --angle 6 {options}")
+fn refitted_on_15_december() -> Town {
+  Town { ..one_dimmed_lamp(), schedules: night_and_part, refits: "A,2026-12-15 11:30,24,part" }
 }
 
-fn report_of(rows: Str) -> CommandResult {
-  CommandResult { stdout: "lamp,date,dawn,dusk,burn_hours,kwh,note\n{rows}\n" }
+fn installed_and_removed() -> Town {
+  refits = """
+    Hit,2026-12-04 14:00,36.5,
+    New,2026-12-02 20:00,24,night
+    Hit,2026-12-02 00:00,none,
+    """
+  Town { lamps: "New,{in_london},none,\nHit,{in_london},70,night", schedules: night, refits }
 }
 
-const night_and_part = "{night}\npart,00:00,05:00,0"
+fn two_dimmed_lamps(refits: Str) -> Town {
+  Town { lamps: "A,{in_london},70,night\nB,{in_london},70,night", schedules: night, refits }
+}
+
+fn refitted_in_each_repeated_hour() -> Town {
+  Town {
+    ..two_dimmed_lamps(refits: "A,2026-10-25 01:30+01:00,24,\nB,2026-10-25 01:30+00:00,24,"),
+    outages: "B,2026-10-25 00:30,2026-10-25 03:00",
+  }
+}
 
 test "a refit changes the watts and the schedule from its moment on" with scenarios {
-  lamps: List<(Str, Str)> = [("A", "70,night")]
-  refits: List<Str> = ["A,2026-12-15 11:30,24,part"]
   expected = """
     A,2026-12-14,07:18:39,16:31:34,14.7847,0.824930,
     A,2026-12-15,07:19:28,16:31:44,14.7955,0.517017,refitted
@@ -411,19 +439,10 @@ test "a refit changes the watts and the schedule from its moment on" with scenar
     A,total,,,39.3849,1.577260,
     ,total,,,39.3849,1.577260,all lamps
     """
-  with_tool(() => {
-    expect bill_refits(lamps, night_and_part, refits, "2026-12-14", "2026-12-16")
-      == report_of(expected)
-  })
+  expect refitted_on_15_december().bill("2026-12-14", "2026-12-16") == report_of(expected)
 }
 
 test "lamps are installed and removed" with scenarios {
-  lamps: List<(Str, Str)> = [("New", "none,"), ("Hit", "70,night")]
-  refits: List<Str> = [
-    "Hit,2026-12-04 14:00,36.5,",
-    "New,2026-12-02 20:00,24,night",
-    "Hit,2026-12-02 00:00,none,",
-  ]
   expected = """
     New,2026-12-01,07:04:42,16:34:02,0.0000,0.000000,no lamp
     New,2026-12-02,07:05:59,16:33:32,4.0000,0.084000,installed
@@ -437,15 +456,11 @@ test "lamps are installed and removed" with scenarios {
     Hit,total,,,21.9658,1.077874,
     ,total,,,55.1296,1.717806,all lamps
     """
-  with_tool(() => {
-    expect bill_refits(lamps, night, refits, "2026-12-01", "2026-12-04") == report_of(expected)
-  })
+  expect installed_and_removed().bill("2026-12-01", "2026-12-04") == report_of(expected)
 }
 
 test "a refit may be in either of the repeated hours, and an outage carries on through it"
     with scenarios {
-  lamps: List<(Str, Str)> = [("A", "70,night"), ("B", "70,night")]
-  refits: List<Str> = ["A,2026-10-25 01:30+01:00,24,", "B,2026-10-25 01:30+00:00,24,"]
   expected = """
     A,2026-10-25,06:07:07,17:21:09,13.7661,0.346886,25-hour day and refitted
     A,total,,,13.7661,0.346886,
@@ -453,28 +468,19 @@ test "a refit may be in either of the repeated hours, and an outage carries on t
     B,total,,,10.2661,0.251886,
     ,total,,,24.0322,0.598772,all lamps
     """
-  with_tool(() => {
-    expect bill_refits(
-      lamps,
-      night,
-      refits,
-      "2026-10-25",
-      "2026-10-25",
-      "B,2026-10-25 00:30,2026-10-25 03:00",
-    ) == report_of(expected)
-  })
+  expect refitted_in_each_repeated_hour().bill("2026-10-25") == report_of(expected)
 }
 
 test "refits may be before or after the period, or repeat what the lamp has" with scenarios {
-  lamps: List<(Str, Str)> = [("A", "150,"), ("B", "70,night"), ("C", "70,night")]
-  refits: List<Str> = [
-    "A,2027-02-01 12:00,24,part",
-    "A,2025-06-01 12:00,70,night",
-    "B,2026-12-01 02:00:01,70,night",
-    "B,2026-12-01 20:00:03,70,night",
-    "C,2026-12-01 21:00,24,",
-    "C,2026-12-01 18:00,none,",
-  ]
+  lamps = "A,{in_london},150,\nB,{in_london},70,night\nC,{in_london},70,night"
+  refits = """
+    A,2027-02-01 12:00,24,part
+    A,2025-06-01 12:00,70,night
+    B,2026-12-01 02:00:01,70,night
+    B,2026-12-01 20:00:03,70,night
+    C,2026-12-01 21:00,24,
+    C,2026-12-01 18:00,none,
+    """
   expected = """
     A,2026-12-01,07:04:42,16:34:02,14.5111,0.805777,
     A,total,,,14.5111,0.805777,
@@ -484,26 +490,14 @@ test "refits may be before or after the period, or repeat what the lamp has" wit
     C,total,,,11.5111,0.492777,
     ,total,,,40.5333,2.104331,all lamps
     """
-  with_tool(() => {
-    expect bill_refits(lamps, night_and_part, refits, "2026-12-01", "2026-12-01")
-      == report_of(expected)
-  })
+  expect Town { lamps, schedules: night_and_part, refits }.bill("2026-12-01") == report_of(expected)
 }
 
 test "a lamp that became 24 W on 15 December owes 16.472049 kWh for the month" with scenarios {
-  with_tool(() => {
-    refit = "A,2026-12-15 11:30,24,night"
-    expect bill_refits([("A", "70,night")], night, [refit], "2026-12-01", "2026-12-31").stdout
-      .ends_with(",16.472049,all lamps\n")
-    expect bill_refits(
-      [("A", "70,night")],
-      night,
-      [refit],
-      "2026-12-01",
-      "2026-12-31",
-      options: "--decimals 2",
-    ).stdout.ends_with(",16.47,all lamps\n")
-  })
+  town = Town { ..one_dimmed_lamp(), refits: "A,2026-12-15 11:30,24,night" }
+  (from, to) = ("2026-12-01", "2026-12-31")
+  expect town.bill(from, to).stdout.ends_with(",16.472049,all lamps\n")
+  expect town.bill(from, to, "--decimals 2").stdout.ends_with(",16.47,all lamps\n")
 }
 
 test "a mistake in the refits is named with its line, even after the period" with scenarios {
@@ -522,37 +516,24 @@ test "a mistake in the refits is named with its line, even after the period" wit
     ),
     ("A,2026-12-01 12:00,24,\na,2026-12-20 12:00,none,", `--lamps has no lamp "a", on line 3`),
   )
-  with_tool(() => {
-    expect bill_refits([("A", "70,")], "", [rows], "2026-12-01", "2026-12-01")
-      == refusal("refits.csv: {message}")
-  })
+  town = Town { lamps: "A,{in_london},70,", refits: rows }
+  expect town.bill("2026-12-01") == refusal("refits.csv: {message}")
 }
 
 test "a schedule that neither a lamp nor a refit names is refused" with scenarios {
-  with_tool(() => {
-    expect bill_refits(
-      [("A", "none,")],
-      night_and_part,
-      ["A,2030-01-01 12:00,24,night"],
-      "2026-12-01",
-      "2026-12-01",
-    ) == refusal(`schedules.csv: no lamp uses the schedule "part"`)
-  })
+  town = Town {
+    lamps: "A,{in_london},none,",
+    schedules: night_and_part,
+    refits: "A,2030-01-01 12:00,24,night",
+  }
+
+  expect town.bill("2026-12-01") == refusal(`schedules.csv: no lamp uses the schedule "part"`)
 }
 
 test "a refit's watts count toward the limit" with scenarios {
-  with_tool(() => {
-    expect bill_refits(
-      [("A", "70,")],
-      "",
-      ["A,2030-01-01 12:00,9000000000000000,"],
-      "2026-12-01",
-      "2026-12-01",
-    )
-      == refusal(
-        "lamps.csv: the watts add up to more than can be counted, with those in refits.csv"
-      )
-  })
+  town = Town { lamps: "A,{in_london},70,", refits: "A,2030-01-01 12:00,9000000000000000," }
+  expect town.bill("2026-12-01")
+    == refusal("lamps.csv: the watts add up to more than can be counted, with those in refits.csv")
 }
 
 type SecondOfDay = Int where 0 <= it < 86_400
@@ -568,7 +549,6 @@ test "a refit leaves earlier days and other lamps alone, and a repeat changes no
   second: SecondOfDay,
   kind: Refitting,
 ) with scenarios {
-  lamps: List<(Str, Str)> = [("A", "70,night"), ("B", "70,night")]
   clock = [second / 3600, second / 60 % 60, second % 60].map(part => part.zero_pad(2)).join(":")
   fitting = match kind {
     :repeats => "73.333,night"
@@ -578,21 +558,13 @@ test "a refit leaves earlier days and other lamps alone, and a repeat changes no
 
   earlier = "A,2026-10-24 20:00:07,73.333,night"
   refit = "A,2026-10-25 {clock}+01:00,{fitting}"
-  with_tool(() => {
-    before = figures_in(bill_refits(lamps, night, [earlier], "2026-10-24", "2026-10-26"))
-    after = figures_in(bill_refits(lamps, night, [refit, earlier], "2026-10-24", "2026-10-26"))
-    expect after[1] == before[1] and after[5..9] == before[5..9]
-    expect (after == before) == (kind is :repeats)
-  })
+  before = figures_in(two_dimmed_lamps(earlier).bill("2026-10-24", "2026-10-26"))
+  after = figures_in(two_dimmed_lamps("{refit}\n{earlier}").bill("2026-10-24", "2026-10-26"))
+  expect after[1] == before[1] and after[5..9] == before[5..9]
+  expect (after == before) == (kind is :repeats)
 }
 
 test "fewer decimals keep their zeros, and the last row adds up the printed totals" with scenarios {
-  lamps: List<(Str, Str)> = [("New", "none,"), ("Hit", "70,night")]
-  refits: List<Str> = [
-    "Hit,2026-12-04 14:00,36.5,",
-    "New,2026-12-02 20:00,24,night",
-    "Hit,2026-12-02 00:00,none,",
-  ]
   expected = """
     New,2026-12-01,07:04:42,16:34:02,0.0000,0.000,no lamp
     New,2026-12-02,07:05:59,16:33:32,4.0000,0.084,installed
@@ -606,10 +578,8 @@ test "fewer decimals keep their zeros, and the last row adds up the printed tota
     Hit,total,,,21.9658,1.077,
     ,total,,,55.1296,1.716,all lamps
     """
-  with_tool(() => {
-    expect bill_refits(lamps, night, refits, "2026-12-01", "2026-12-04", options: "--decimals 3")
-      == report_of(expected)
-  })
+  expect installed_and_removed().bill("2026-12-01", "2026-12-04", "--decimals 3")
+    == report_of(expected)
 }
 
 // At 5, 3, 2 and 0 decimals, days that were each rounded down would fall short of the total.
@@ -630,22 +600,11 @@ test "the days add up to the total at any number of decimals" with scenarios {
     A,total,,,39.3849,{total},
     ,total,,,39.3849,{total},all lamps
     """
-  with_tool(() => {
-    expect bill_refits(
-      [("A", "70,night")],
-      night_and_part,
-      ["A,2026-12-15 11:30,24,part"],
-      "2026-12-14",
-      "2026-12-16",
-      options: "--decimals {decimals}",
-    ) == report_of(expected)
-  })
+  expect refitted_on_15_december().bill("2026-12-14", "2026-12-16", "--decimals {decimals}")
+    == report_of(expected)
 }
 
 test "a 25-hour day with an outage and refits may have two decimals" with scenarios {
-  lamps: List<(Str, Str)> = [("A", "70,night"), ("B", "70,night")]
-  refits: List<Str> = ["A,2026-10-25 01:30+01:00,24,", "B,2026-10-25 01:30+00:00,24,"]
-  outage = "B,2026-10-25 00:30,2026-10-25 03:00"
   expected = """
     A,2026-10-25,06:07:07,17:21:09,13.7661,0.34,25-hour day and refitted
     A,total,,,13.7661,0.34,
@@ -653,14 +612,12 @@ test "a 25-hour day with an outage and refits may have two decimals" with scenar
     B,total,,,10.2661,0.25,
     ,total,,,24.0322,0.59,all lamps
     """
-  with_tool(() => {
-    expect bill_refits(lamps, night, refits, "2026-10-25", "2026-10-25", outage, "--decimals 2")
-      == report_of(expected)
-  })
+  expect refitted_in_each_repeated_hour().bill("2026-10-25", options: "--decimals 2")
+    == report_of(expected)
 }
 
 test "whole kWh have no decimal point" with scenarios {
-  lamps: List<(Str, Str)> = [("Mast", "1000,"), ("Path", "24,")]
+  town = Town { lamps: "Mast,{in_london},1000,\nPath,{in_london},24,", refits: "" }
   expected = """
     Mast,2026-12-01,07:04:42,16:34:02,14.5111,14,
     Mast,total,,,14.5111,14,
@@ -668,10 +625,7 @@ test "whole kWh have no decimal point" with scenarios {
     Path,total,,,14.5111,0,
     ,total,,,29.0222,14,all lamps
     """
-  with_tool(() => {
-    expect bill_refits(lamps, "", [], "2026-12-01", "2026-12-01", options: "--decimals 0")
-      == report_of(expected)
-  })
+  expect town.bill("2026-12-01", options: "--decimals 0") == report_of(expected)
 }
 
 test "six decimals give the same report as leaving the option out" with scenarios {
@@ -697,40 +651,26 @@ test "any other number of decimals is refused, and so is giving it twice" with s
 
 // Each of the other days is some 0.8 kWh, so there's always something to carry.
 test "what's carried is never billed on a day with no power or no lamp" with scenarios {
-  lamps: List<(Str, Str)> = [("A", "70,night")]
-  (outage, removal) = ("A,2026-12-02 00:00,2026-12-03 00:00", "A,2026-12-05 00:00,none,")
-  with_tool(() => {
-    outcome =
-      bill_refits(lamps, night, [removal], "2026-12-01", "2026-12-05", outage, "--decimals 0")
-    column =
-      figures_in(outcome).map(row => Text(row.cut_last(',').1 else panic("a row has commas")))
-    expect column == ["kwh", "0", "0", "1", "1", "0", "2", "2"]
-  })
+  town = Town {
+    ..one_dimmed_lamp(),
+    outages: "A,2026-12-02 00:00,2026-12-03 00:00",
+    refits: "A,2026-12-05 00:00,none,",
+  }
+
+  rows = figures_in(town.bill("2026-12-01", "2026-12-05", "--decimals 0"))
+  column = rows.map(row => Text(row.cut_last(',').1 else panic("a row has commas")))
+  expect column == ["kwh", "0", "0", "1", "1", "0", "2", "2"]
 }
 
 test "with fewer decimals, a refit still leaves earlier days and other lamps alone" (
   watts: u8,
   decimals: Decimals,
 ) with scenarios {
-  lamps: List<(Str, Str)> = [("A", "70,night"), ("B", "70,night")]
   (from, to, options) = ("2026-12-01", "2026-12-06", "--decimals {decimals}")
   refit = "A,2026-12-04 00:00,{watts},"
-  with_tool(() => {
-    before = figures_in(bill_refits(lamps, night, [], from, to, options: options))
-    after = figures_in(bill_refits(lamps, night, [refit], from, to, options: options))
-    expect after[1..4] == before[1..4] and after[8..15] == before[8..15]
-  })
-}
-
-// Bills a day of the lamp A, which has 100 W and no outages or refits unless `contents` says so.
-fn bill_with(file: ExampleFile, contents: [u8], date: Str = "2026-10-24") -> CommandResult {
-  write_file("lamps.csv", "lamp,latitude,longitude,watts,schedule\nA,51.5,0,100,\n")
-  write_file("zone.csv", "from,offset\n{zone_for_2026}\n")
-  write_file("schedules.csv", "schedule,from,to,percent\n")
-  write_file("outages.csv", "lamp,start,end\n")
-  write_file("refits.csv", "lamp,at,watts,schedule\n")
-  write_file(file.path, contents)
-  run_command("{all_files} --from {date} --to {date} --angle 6")
+  before = figures_in(two_dimmed_lamps(refits: "").bill(from, to, options))
+  after = figures_in(two_dimmed_lamps(refit).bill(from, to, options))
+  expect after[1..4] == before[1..4] and after[8..15] == before[8..15]
 }
 
 fn runs_over(file: ExampleFile, line: Int) -> CommandResult {
@@ -749,18 +689,17 @@ test "ditto marks and a short row don't lose an outage or a lamp" with scenarios
     A,51.5,0,100,,"
     B,51.5,0,100,,",Bob
     """
-  with_tool(() => {
-    expect bill_with(:outages, "{outages}\n") == runs_over(:outages, 2)
-    expect bill_with(:lamps, "{lamps}\n") == runs_over(:lamps, 2)
-  })
+  expect one_plain_lamp().with_file(:outages, "{outages}\n").bill("2026-10-24")
+    == runs_over(:outages, 2)
+  expect one_plain_lamp().with_file(:lamps, "{lamps}\n").bill("2026-10-24") == runs_over(:lamps, 2)
 }
 
 test "a proper note of two lines is refused too" with scenarios {
   rows = "A,51.5,0,100,,\nB,51.5,0,100,,\"Reported by\nJ Smith\"\n"
-  with_tool(() => {
-    expect bill_with(:lamps, "lamp,latitude,longitude,watts,schedule,note\n{rows}")
-      == runs_over(:lamps, 3)
-  })
+  expect one_plain_lamp()
+      .with_file(:lamps, "lamp,latitude,longitude,watts,schedule,note\n{rows}")
+      .bill("2026-10-24")
+    == runs_over(:lamps, 3)
 }
 
 test "no cell of any file may run over a line break, even in the header or a blank row"
@@ -784,9 +723,8 @@ test "a ditto mark is refused on its own line, whatever comes below it" with sce
   below = each("", `"`, `",Bob`, `"storm, then flood",`, `pole 6" high,`, `"""",`)
   row = "A,2026-10-24 02:00,2026-10-24 03:00"
   text = "lamp,start,end,cause,crew\n{"\n".repeat(gap)}{row},{each(`"`, `",Bob`)}\n{row},{below}\n"
-  with_tool(() => {
-    expect bill_with(:outages, text.replace("\n", line_end)) == runs_over(:outages, 2 + gap)
-  })
+  expect one_plain_lamp().with_file(:outages, text.replace("\n", line_end)).bill("2026-10-24")
+    == runs_over(:outages, 2 + gap)
 }
 
 fn no_such_offset(file: ExampleFile, column: Str, cell: Str, line: Int) -> CommandResult {
@@ -797,12 +735,10 @@ fn no_such_offset(file: ExampleFile, column: Str, cell: Str, line: Int) -> Comma
 test "a span of time isn't read as a UTC offset" with scenarios {
   span = "2026-10-24 {each("20:00-23:00", "14:00-16:00", "02:00-05:00", "20:00-00:00")}"
   proper = "A,2026-10-24 20:00+01:00,2026-10-24 22:00Z"
-  with_tool(() => {
-    expect bill_with(:outages, "lamp,start,end\n{proper}\nA,{span},\n")
-      == no_such_offset(:outages, "start", span, 3)
-    expect bill_with(:refits, "lamp,at,watts,schedule\nA,{span},none,\n")
-      == no_such_offset(:refits, "at", span, 2)
-  })
+  expect Town { ..one_plain_lamp(), outages: "{proper}\nA,{span}," }.bill("2026-10-24")
+    == no_such_offset(:outages, "start", span, 3)
+  expect Town { ..one_plain_lamp(), refits: "A,{span},none," }.bill("2026-10-24")
+    == no_such_offset(:refits, "at", span, 2)
 }
 
 fn left_open(line: Int) -> CommandResult {
@@ -814,38 +750,32 @@ test "a repaired lamp doesn't stay free for good, whatever the period" with scen
   open = "A,2026-10-24 20:00,"
   ended = "A,2026-10-24 {each("20:00", "19:00Z")},2026-10-26 09:00"
   date = each("2026-12-01", "2026-01-01")
-  with_tool(() => {
-    expect bill_with(:outages, "lamp,start,end\n{open}\n{ended}\n", date) == left_open(2)
-    expect bill_with(:outages, "lamp,start,end\n{ended}\n{open}\n", date) == left_open(3)
-    expect bill_with(:outages, "lamp,start,end\n{ended}\n", "2026-12-01").stdout
-      .ends_with(",1.451027,all lamps\n")
-  })
+  expect Town { ..one_plain_lamp(), outages: "{open}\n{ended}" }.bill(date) == left_open(2)
+  expect Town { ..one_plain_lamp(), outages: "{ended}\n{open}" }.bill(date) == left_open(3)
+  expect Town { ..one_plain_lamp(), outages: ended }.bill("2026-12-01").stdout
+    .ends_with(",1.451027,all lamps\n")
 }
 
 test "other overlaps and repeats are billed, at any of the zone's offsets" with scenarios {
   zone = """
-    from,offset
     2026-01-01,-05:00
     2026-03-08T07:00Z,-04:00
     2026-11-01T06:00Z,-05:00
     2027-01-01,unknown
     """
-  rows = """
-    lamp,start,end
+  outages = """
     A,2026-12-01 02:00-04:00,2026-12-01 08:00+00:00
     A,2026-12-01 22:00-05:00,
     A,2026-12-01 22:00,
     A,2026-12-01 22:00:01,2026-12-01 23:00
     """
-  with_tool(() => {
-    write_file("lamps.csv", "lamp,latitude,longitude,watts,schedule\nA,40.7,-74,100,\n")
-    write_file("zone.csv", "{zone}\n")
-    write_file("schedules.csv", "schedule,from,to,percent\n")
-    write_file("outages.csv", "{rows}\n")
-    write_file("refits.csv", "lamp,at,watts,schedule\nA,2026-12-01 17:00Z,24,\n")
-    expect run_command("{all_files} --from 2026-12-01 --to 2026-12-01 --angle 6")
-      == one_day("2026-12-01,06:30:18,16:59:41", "9.5102,0.570626", "refitted")
-  })
+  town = Town { lamps: "A,40.7,-74,100,", zone, outages, refits: "A,2026-12-01 17:00Z,24," }
+  expected = """
+    A,2026-12-01,06:30:18,16:59:41,9.5102,0.570626,refitted
+    A,total,,,9.5102,0.570626,
+    ,total,,,9.5102,0.570626,all lamps
+    """
+  expect town.bill("2026-12-01") == report_of(expected)
 }
 
 test "an invisible character doesn't bill a lamp twice, or hide it from its outages"
@@ -856,11 +786,15 @@ test "an invisible character doesn't bill a lamp twice, or hide it from its outa
     "A\u{200b},2026-10-24 02:00,2026-10-24 03:00,\"storm, then flood\"",
     "\u{2060} A \u{feff},2026-10-24 20:00\u{200b},2026-10-24 23:00,\"\"\"\"",
   ]
-  with_tool(() => {
-    expect bill_with(:lamps, lamps) == refusal(`lamps.csv: the lamp "A" is listed twice, on line 3`)
-    expect bill_with(:outages, "{rows.join("\n")}\n")
-      == one_day("2026-10-24,07:04:57,18:22:32", "8.7069,0.870694")
-  })
+  expected = """
+    A,2026-10-24,07:04:57,18:22:32,8.7069,0.870694,
+    A,total,,,8.7069,0.870694,
+    ,total,,,8.7069,0.870694,all lamps
+    """
+  expect one_plain_lamp().with_file(:lamps, lamps).bill("2026-10-24")
+    == refusal(`lamps.csv: the lamp "A" is listed twice, on line 3`)
+  expect one_plain_lamp().with_file(:outages, "{rows.join("\n")}\n").bill("2026-10-24")
+    == report_of(expected)
 }
 
 fn not_utf8(file: ExampleFile, line: Int) -> CommandResult {
@@ -870,9 +804,7 @@ fn not_utf8(file: ExampleFile, line: Int) -> CommandResult {
 test "a note that isn't UTF-8 is refused with its line" with scenarios {
   var contents = copy "lamp,start,end,cause\nA,2026-10-24 20:00,,by the caf".bytes
   contents.append([0xe9, '\n'])
-  with_tool(() => {
-    expect bill_with(:outages, contents) == not_utf8(:outages, 2)
-  })
+  expect one_plain_lamp().with_file(:outages, contents).bill("2026-10-24") == not_utf8(:outages, 2)
 }
 
 // An accent from another encoding, a character that's cut short, and half of a UTF-16 pair.
