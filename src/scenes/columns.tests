@@ -1,6 +1,7 @@
 // Which columns a file may have.
 import server/scenarios { run_command, write_file }
-import /src/main { ExampleFile, all_files, expect_same_report, october, with_tool }
+import /src/main { ExampleFile, all_files, expect_same_report, files, october, with_tool }
+import ./towns { report_of, zone_for_2026 }
 
 test "no other columns, wherever they are and whatever their names, change the report"
     with scenarios {
@@ -31,5 +32,33 @@ test "a needed column that's there twice, or a row of the wrong width, is refuse
     write_file(file.path, rows.map(row => row.join(",")).join("\n"))
     outcome = run_command("{all_files} {october}")
     expect outcome.exit_code == 2 and outcome.stdout == ""
+  })
+}
+
+test "columns may be in any order or case, and lamps keep the order of their file" with scenarios {
+  lamps = """
+    Watts,Schedule,street,LAMP,longitude,latitude
+    100,night,High St,B,0,51.5
+    100,night,High St,A,0,51.5
+    """
+  windows = "percent,To,From,schedule\n50,01:30,23:00,night\n30,05:00,01:30,night"
+  outages = """
+    lamp,start,end
+    A,2026-03-29 02:30,2026-03-29 04:00
+    A,2026-03-29 00:30,2026-03-29 03:00
+    """
+  expected = """
+    B,2026-03-29,06:08:42,20:01:58,9.1122,0.601222,23-hour day
+    B,total,,,9.1122,0.601222,
+    A,2026-03-29,06:08:42,20:01:58,6.6122,0.516222,23-hour day
+    A,total,,,6.6122,0.516222,
+    ,total,,,15.7244,1.117444,all lamps
+    """
+  with_tool(() => {
+    write_file("lamps.csv", "{lamps}\n")
+    write_file("zone.csv", "from,offset\n{zone_for_2026}\n")
+    write_file("schedules.csv", "{windows}\n")
+    write_file("outages.csv", "{outages}\n")
+    expect run_command("{files} --from 2026-03-29 --to 2026-03-29 --angle 6") == report_of(expected)
   })
 }

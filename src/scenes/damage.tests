@@ -1,7 +1,7 @@
 // Files that are damaged, cut short or in another encoding.
 import server/scenarios { CommandResult, run_command, write_file }
 import /src/main { ExampleFile, all_files, october, refusal, with_tool }
-import ./towns { one_plain_lamp }
+import ./towns { Town, one_plain_lamp }
 
 fn expect_whole_report_or_none(file: ExampleFile, contents: [u8]) {
   with_tool(() => {
@@ -54,4 +54,9 @@ test "in any file, the first line that isn't UTF-8 is named" with scenarios {
     write_file(file.path, lines.join(line_end.bytes))
     expect run_command("{all_files} {october}") == not_utf8(file, first + 1)
   })
+}
+
+test "watts whose digits a spreadsheet has dropped are refused" with scenarios {
+  expect Town { lamps: "A,51.5,0,1500,\nB,51.5,0,1.5E+03," }.bill("2026-10-24")
+    == refusal("lamps.csv: watts: must be a number with at most 3 decimal places, on line 3")
 }

@@ -61,3 +61,9 @@ test "a schedule that neither a lamp nor a refit names is refused" with scenario
 
   expect town.bill("2026-12-01") == refusal(`schedules.csv: no lamp uses the schedule "part"`)
 }
+
+test "windows that overlap by one second are refused" with scenarios {
+  windows = "night,23:00,05:00,50\nnight,05:00,06:00,80\nnight,22:00,23:00:01,70"
+  expect Town { lamps: "A,51.5,0,100,night", schedules: windows }.bill("2026-10-24")
+    == refusal(`schedules.csv: the schedule "night" has windows that overlap, on line 4`)
+}

@@ -111,3 +111,15 @@ test "a span of time isn't read as a UTC offset" with scenarios {
   expect Town { ..one_plain_lamp(), refits: "A,{span},none," }.bill("2026-10-24")
     == no_such_offset(:refits, "at", span, 2)
 }
+
+test "a mistake in a row is named before an uncovered day or an unused schedule" with scenarios {
+  town = Town {
+    lamps: "A,51.5,0,100,",
+    schedules: "night,23:00,05:00,50",
+    outages: "A,2026-03-29 01:30,2026-03-29 04:00",
+  }
+
+  expect town.bill("2026-12-31", "2027-01-01") == refusal(
+    "outages.csv: start: 2026-03-29 01:30 never happened, since the clocks skipped it, on line 2"
+  )
+}
