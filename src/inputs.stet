@@ -847,7 +847,7 @@ fn add_refit(edit fittings: Fittings, change: Change<Fitting?>) {
     fail BadRow { message: "the lamp has another refit at the same moment" }
   }
 
-  if change.value is none and fittings.run_from(change.at, change.at + 1).value is none {
+  if change.value is none and fittings.value_at(change.at) is none {
     fail BadRow { message: "there's already no lamp at that moment" }
   }
 

@@ -147,7 +147,7 @@ data Sky { dawns: List<ClockTime> = [], dusks: List<ClockTime> = [], is_ever_dar
 
 fn sky_on(day: time.DayNumber, clocks: Clocks, is_dark: Timeline<Bool>) -> Sky {
   (start, end) = around_day(day)
-  var sky = Sky {}, now = start, was_dark = is_dark.run_from(start, end).value
+  var sky = Sky {}, now = start, was_dark = is_dark.value_at(start)
   while now < end {
     clock = clocks.read(now, end)
     dark = is_dark.run_from(now, clock.until)
@@ -170,7 +170,7 @@ fn lamp_remarks(day: time.DayNumber, clocks: Clocks, fittings: Fittings) -> List
   var remarks = List<Text>()
   for refit in fittings.changes_in(start, end) {
     if clocks.read(refit.at, end).day != day { continue }
-    had_lamp = fittings.run_from(refit.at - 1, end).value is not none
+    had_lamp = fittings.value_at(refit.at - 1) is not none
     remarks.push_unique(refit_remark(had_lamp, refit.value is not none))
   }
 

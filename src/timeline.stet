@@ -53,6 +53,13 @@ pub fn Timeline.changes_in(self, start: Int, end: Int) -> [Change<T>] {
   later[..later.partition_point(change => change.at < end)]
 }
 
+pub fn Timeline.value_at(self, second: Int) -> read T {
+  claim result == @at(second)
+
+  past = @changes.partition_point(change => change.at <= second)
+  if past == 0 { @first } else { @changes[past - 1].value }
+}
+
 // Returns the value at `start`, and how long it lasts, looking no further than `limit`.
 pub fn Timeline.run_from(self, start: Int, limit: Int) -> Run<T> {
   require start < limit

@@ -9,6 +9,7 @@ test "a timeline agrees with a list of every second's value" (settings: List<(Se
   }
 
   for start in 0..12 {
+    expect timeline.value_at(start) == values[start]
     run = timeline.run_from(start, 12)
     expect start < run.until <= 12
     for second in start..run.until { expect values[second] == run.value }
