@@ -1,5 +1,4 @@
-// Works out what the report says about a day besides its figures: its dawns, its dusks and its
-// note.
+// Works out what the report says about a day besides its figures: its dawns, dusks and note.
 import time
 import ./bill { to_hours }
 import ./clocks { ClockTime, Clocks, around_day, seconds_per_day }
@@ -13,21 +12,14 @@ pub data Sky {
   is_ever_dark: Bool = false,
 }
 
-pub fn sky_on(day: time.DayNumber, clocks: Clocks, is_dark: Timeline<Bool>) -> Sky {
-  (start, end) = around_day(day)
-  var sky = Sky {}, now = start, was_dark = is_dark.value_at(start)
-  while now < end {
-    clock = clocks.read(now, end)
-    dark = is_dark.run_from(now, clock.until)
-    if clock.day == day {
-      if dark.value { sky.is_ever_dark = true }
-      if dark.value and not was_dark { sky.dusks.push(clock.time) }
-      if was_dark and not dark.value { sky.dawns.push(clock.time) }
-    }
-
-    was_dark = dark.value
-    now = dark.until
-  }
+pub fn sky_on(day: time.DayNumber, clocks: Clocks, darkness: Timeline<Bool>) -> Sky {
+  var sky = Sky {}
+  each_stretch(day, clocks, darkness, (start, clock, is_dark) => {
+    was_dark = darkness.value_at(start - 1)
+    if is_dark { sky.is_ever_dark = true }
+    if is_dark and not was_dark { sky.dusks.push(clock) }
+    if was_dark and not is_dark { sky.dawns.push(clock) }
+  })
 
   sky
 }
@@ -54,20 +46,38 @@ table refit_remark(had_lamp: Bool, has_lamp: Bool) -> Str {
 
 // Even with no refit, one second can't speak for the day, since the day may be in pieces.
 fn has_lamp_on(day: time.DayNumber, clocks: Clocks, fittings: Fittings) -> Bool {
+  var has_lamp = false
+  each_stretch(day, clocks, fittings, (_, _, fitting) => {
+    if fitting is not none { has_lamp = true }
+  })
+
+  has_lamp
+}
+
+// Cuts a local day into stretches in which a timeline keeps one value. `visit` gets each stretch's
+// first second, the time on the clock then, and the value.
+fn each_stretch<T: Copy + Owned + Equal>(
+  day: time.DayNumber,
+  clocks: Clocks,
+  timeline: Timeline<T>,
+  visit: fn(Int, ClockTime, T),
+) {
   (start, end) = around_day(day)
   var now = start
   while now < end {
     clock = clocks.read(now, end)
-    fitting = fittings.run_from(now, clock.until)
-    if clock.day == day and fitting.value is not none { return true }
-    now = fitting.until
+    if clock.day == day {
+      run = timeline.run_from(now, clock.until)
+      visit(now, clock.time, run.value)
+      now = run.until
+    } else {
+      now = clock.until
+    }
   }
-
-  false
 }
 
 // Says what's unusual about a day. The remarks about the lamp come last.
-pub fn note_on(elapsed_seconds: Int, sky: Sky, remarks: [Text] = []) -> Text {
+pub fn note_on(elapsed_seconds: Int, sky: Sky, remarks: [Text]) -> Text {
   if elapsed_seconds == 0 { return "the clocks skip this day" }
 
   var notes = List<Text>()

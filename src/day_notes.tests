@@ -11,10 +11,10 @@ test "a dusk near midnight is listed on the day that it falls on" {
   expect sky_on(0, london(), is_dark) == Sky {}
   expect sky_on(1, london(), is_dark)
     == Sky { dawns: [2 * hour], dusks: [0, 24 * hour - 1], is_ever_dark: true }
-  expect note_on(seconds_per_day, sky_on(2, london(), is_dark)) == "no dusk"
+  expect note_on(seconds_per_day, sky_on(2, london(), is_dark), []) == "no dusk"
 }
 
-expect note_on(seconds_per_day, Sky { dusks: [0], is_ever_dark: true }) == "no dawn"
+expect note_on(seconds_per_day, Sky { dusks: [0], is_ever_dark: true }, []) == "no dawn"
 
 // Everything in the model happens on the hour, in the first four days of 1970.
 type Hour = Int where 0 <= it < 96
