@@ -25,19 +25,6 @@ pub spec fn Clocks.has_offset(self, offset: Int) -> Bool {
   @offsets.first == offset or any change in @offsets.changes { change.value == offset }
 }
 
-// Clocks with their offsets in a set, since a zone may have thousands of changes to look through.
-pub type IndexedClocks { pub readonly clocks: Clocks, pub readonly offsets: Set<Int> }
-  claim every offset: Int { @offsets.has(offset) == @clocks.has_offset(offset) }
-
-pub fn Clocks.indexed(self) -> IndexedClocks {
-  claim identical(result.clocks, self)
-
-  var offsets = Set<Int>()
-  offsets.add(@offsets.first)
-  for change in @offsets.changes { offsets.add(change.value) }
-  IndexedClocks { clocks: self, offsets }
-}
-
 // What the clocks show. They then tick evenly, on the same day, up to the second `until`.
 pub data Reading { day: Int, time: ClockTime, until: Int }
 

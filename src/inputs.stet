@@ -4,7 +4,7 @@ import csv
 import time
 import unicode
 import ./bill { Lamp, Period }
-import ./clocks { ClockTime, Clocks, IndexedClocks, Offset }
+import ./clocks { ClockTime, Clocks, Offset }
 import ./dimming { Percent, Schedule, Window }
 import ./fittings { Fitting, Fittings, Power, Watts, ever_has_schedule, schedule_names }
 import ./outages { Outage, agree_on_repairs, is_unpowered }
@@ -14,6 +14,7 @@ import ./written_time {
   Stamp, falls_in, has_fraction, is_exactly, parse_clock, parse_offset, written_clock,
   written_offset,
 }
+import ./zone { Dates, Zone }
 
 // What's wrong with a file, and where. The readers may also fail with the csv module's own errors.
 pub data Mistake { message: Text }
@@ -184,14 +185,8 @@ fn misread(column: Str, cell: Str, expected: Str) -> BadRow {
   BadRow { message: "{column}: must be {expected}, but is \"{cell}\"" }
 }
 
-// The first local date that a zone file covers, and the first after it that it doesn't.
-pub data Dates { opening: time.Date, closing: time.Date }
-
-// What a zone file says. It has no dates if the clocks never change.
-pub data Zone { clocks: Clocks, dates: Dates? }
-
-pub fn Dates.cover(self, period: Period) -> Bool {
-  @opening.day_number() <= period.first and period.last < @closing.day_number()
+pub fn covers(dates: Dates, period: Period) -> Bool {
+  dates.opening.day_number() <= period.first and period.last < dates.closing.day_number()
 }
 
 data ZoneRow { from: Text, offset: Text }
@@ -306,7 +301,7 @@ fn zone_of(rows: [(ZoneRow, Int)]) -> Zone {
     }
   }
 
-  Zone { clocks: Clocks { offsets }, dates }
+  Zone.new(Clocks { offsets }, dates)
 }
 
 fn ZoneRow.is_closing(self) -> Bool { @offset == "unknown" }
@@ -556,12 +551,12 @@ spec fn OutageRow.stands_for(self, outage: Outage, clocks: Clocks) -> Bool {
 }
 
 // Gives each lamp its outages.
-pub fn read_outages(text: Str, clocks: Clocks, edit lamps: Map<Text, Lamp>) {
+pub fn read_outages(text: Str, zone: Zone, edit lamps: Map<Text, Lamp>) {
   claim if succeeds { has_decoded<OutageRow>(rows_in(text)) }
   claim if succeeds {
     every decode_row<OutageRow> returned row {
       lamps.get(row.lamp) is some(lamp)
-        and any outage in lamp.outages { row.stands_for(outage, clocks) }
+        and any outage in lamp.outages { row.stands_for(outage, zone.clocks) }
     }
   }
 
@@ -570,7 +565,7 @@ pub fn read_outages(text: Str, clocks: Clocks, edit lamps: Map<Text, Lamp>) {
       and identical(lamp, Lamp { ..was, outages: lamp.outages })
       and every outage in lamp.outages {
         was.outages.has(outage) or any decode_row<OutageRow> returned row {
-          row.lamp == name and row.stands_for(outage, clocks)
+          row.lamp == name and row.stands_for(outage, zone.clocks)
         }
       }
   }
@@ -585,7 +580,6 @@ pub fn read_outages(text: Str, clocks: Clocks, edit lamps: Map<Text, Lamp>) {
 
   claim lamps.keys() == (old lamps).keys()
 
-  zone = clocks.indexed()
   var open_lines = Map<Text, Map<Int, Int>>()
   each_row<OutageRow>(text, (row, line) => {
     invariant every name, listed in lamps {
@@ -651,7 +645,7 @@ fn first_left_open(lamps: Map<Text, Lamp>, open_lines: Map<Text, Map<Int, Int>>)
 fn unlisted(lamp: Str) -> BadRow { BadRow { message: "--lamps has no lamp \"{lamp}\"" } }
 
 // A second that had no power for any part of it is out. With no end, the lamp is still out.
-fn read_outage(row: OutageRow, zone: IndexedClocks) -> Outage {
+fn read_outage(row: OutageRow, zone: Zone) -> Outage {
   claim if succeeds { row.stands_for(result, zone.clocks) }
   claim every start: Int {
     every end: Int {
@@ -684,7 +678,7 @@ fn read_outage(row: OutageRow, zone: IndexedClocks) -> Outage {
 }
 
 // Returns the second that a time falls in, and its fraction of that second.
-fn read_time(column: Str, cell: Str, zone: IndexedClocks) -> (Int, Text) {
+fn read_time(column: Str, cell: Str, zone: Zone) -> (Int, Text) {
   claim if succeeds {
     falls_in(cell, zone.clocks, result.0) and result.1.is_empty() == not has_fraction(cell)
   }
@@ -694,7 +688,7 @@ fn read_time(column: Str, cell: Str, zone: IndexedClocks) -> (Int, Text) {
   }
 
   stamp = Stamp.parse(cell) else fail misread(column, cell, "like 2026-03-29T22:30")
-  if not stamp.suits(zone.offsets) {
+  if not stamp.suits(zone) {
     reason = "a cell holds one time, and the zone has no such offset"
     fail BadRow { message: "{column}: {cell} can't be read, since {reason}" }
   }
@@ -725,7 +719,7 @@ data Refit { lamp: Text, change: Change<Fitting?>, line: Int }
 // Gives each lamp its refits.
 pub fn read_refits(
   text: Str,
-  clocks: Clocks,
+  zone: Zone,
   schedules: Map<Text, Schedule>,
   edit lamps: Map<Text, Lamp>,
 ) {
@@ -733,7 +727,7 @@ pub fn read_refits(
   claim if succeeds {
     every decode_row<RefitRow> returned row {
       lamps.get(row.lamp) is some(lamp)
-        and any change in lamp.fittings.changes { row.stands_for(change, clocks, schedules) }
+        and any change in lamp.fittings.changes { row.stands_for(change, zone.clocks, schedules) }
     }
   }
 
@@ -745,7 +739,7 @@ pub fn read_refits(
         and lamp.fittings.first == was.fittings.first
         and every change in lamp.fittings.changes {
           was.fittings.changes.has(change) or any decode_row<RefitRow> returned row {
-            row.lamp == name and row.stands_for(change, clocks, schedules)
+            row.lamp == name and row.stands_for(change, zone.clocks, schedules)
           }
         }
     }
@@ -755,20 +749,20 @@ pub fn read_refits(
 
   // Whether there's a lamp to remove may depend on a later row, so all the rows are read first. The
   // sort is stable, so of two refits at one moment, it's the lower row that's refused.
-  refits = read_refit_rows(text, clocks, schedules, lamps)
+  refits = read_refit_rows(text, zone, schedules, lamps)
   add_refits(edit lamps, refits.sorted_by(refit => refit.change.at))
 }
 
 fn read_refit_rows(
   text: Str,
-  clocks: Clocks,
+  zone: Zone,
   schedules: Map<Text, Schedule>,
   lamps: Map<Text, Lamp>,
 ) -> List<Refit> {
   claim if succeeds {
     every decode_row<RefitRow> returned row {
       any refit in result {
-        row.lamp == refit.lamp and row.stands_for(refit.change, clocks, schedules)
+        row.lamp == refit.lamp and row.stands_for(refit.change, zone.clocks, schedules)
       }
     }
   }
@@ -776,12 +770,11 @@ fn read_refit_rows(
   claim if succeeds {
     every refit in result {
       any decode_row<RefitRow> returned row {
-        row.lamp == refit.lamp and row.stands_for(refit.change, clocks, schedules)
+        row.lamp == refit.lamp and row.stands_for(refit.change, zone.clocks, schedules)
       }
     }
   }
 
-  zone = clocks.indexed()
   var refits = List<Refit>()
   each_row<RefitRow>(text, (row, line) => {
     if not lamps.has(row.lamp) { fail unlisted(row.lamp) }
@@ -792,11 +785,7 @@ fn read_refit_rows(
   refits
 }
 
-fn read_refit(
-  row: RefitRow,
-  zone: IndexedClocks,
-  schedules: Map<Text, Schedule>,
-) -> Change<Fitting?> {
+fn read_refit(row: RefitRow, zone: Zone, schedules: Map<Text, Schedule>) -> Change<Fitting?> {
   claim if succeeds { row.stands_for(result, zone.clocks, schedules) }
 
   (at, fraction) = read_time("at", row.at, zone)

@@ -1,5 +1,7 @@
 import ./samples { hour, london, steady, undimmed, utc }
 
+fn in_london() -> Zone { Zone.new(london(), none) }
+
 fn zone_mistake(text: Str) -> Text {
   _ = read_zone(text) catch mistake { return "{mistake}" }
   "accepted"
@@ -20,8 +22,8 @@ test "a zone is its dates, its first offset and its changes" {
 }
 
 test "a file may be as a spreadsheet saves it" {
-  expect read_zone("\u{feff}Offset, Remark, From\r\n +05:30 ,\"India, all year\",\r\n,,\r\n")
-    == Zone { clocks: Clocks { offsets: Timeline<Offset>.constant(19_800) }, dates: none }
+  zone = read_zone("\u{feff}Offset, Remark, From\r\n +05:30 ,\"India, all year\",\r\n,,\r\n")
+  expect zone.clocks == Clocks { offsets: Timeline<Offset>.constant(19_800) } and zone.dates is none
 }
 
 test "mistakes in a zone" {
@@ -205,14 +207,14 @@ test "mistakes in the lamps" {
   expect lamp_mistake(bad.rows) == bad.message
 }
 
-fn outages_of(text: Str, clocks: Clocks = london()) -> List<Outage> {
+fn outages_of(text: Str, zone: Zone = in_london()) -> List<Outage> {
   var lamps = lamps_of("a,0,0,1,\nb,0,0,1,")
-  read_outages(text, clocks, edit lamps)
+  read_outages(text, zone, edit lamps)
   lamps["a"].outages
 }
 
-fn outage_mistake(rows: Str, clocks: Clocks = london()) -> Text {
-  _ = outages_of("lamp,start,end\n{rows}", clocks) catch mistake { return "{mistake}" }
+fn outage_mistake(rows: Str, zone: Zone = in_london()) -> Text {
+  _ = outages_of("lamp,start,end\n{rows}", zone) catch mistake { return "{mistake}" }
   "accepted"
 }
 
@@ -233,7 +235,7 @@ test "an outage's cells are found by their column's name, and only a blank row i
 test "an outage outside the zone's dates is read by its first or last offset" {
   zone = read_zone("from,offset\n2026-10-25,+01:00\n2026-10-25T01:00Z,Z\n2026-10-26,unknown")
   var lamps = lamps_of("a,0,0,1,")
-  read_outages("lamp,start,end\na,2026-01-01 12:00,2027-07-01 12:00", zone.clocks, edit lamps)
+  read_outages("lamp,start,end\na,2026-01-01 12:00,2027-07-01 12:00", zone, edit lamps)
   expect lamps["a"].outages
     == [Outage { start: utc("2026-01-01T11:00"), end: utc("2027-07-01T12:00") }]
 }
@@ -360,14 +362,14 @@ test "a line of spaces, or two ignored columns with one name, isn't a mistake" {
 }
 
 // The lamp a has 70 watts at first, and b is yet to be installed.
-fn refitted(rows: Str, clocks: Clocks = london()) -> Map<Text, Lamp> {
+fn refitted(rows: Str, zone: Zone = in_london()) -> Map<Text, Lamp> {
   var lamps = lamps_of("a,0,0,70,\nb,0,0,none,")
-  read_refits("lamp,at,watts,schedule\n{rows}", clocks, just_night(), edit lamps)
+  read_refits("lamp,at,watts,schedule\n{rows}", zone, just_night(), edit lamps)
   lamps
 }
 
-fn refit_mistake(rows: Str, clocks: Clocks = london()) -> Text {
-  _ = refitted(rows, clocks) catch mistake { return "{mistake}" }
+fn refit_mistake(rows: Str, zone: Zone = in_london()) -> Text {
+  _ = refitted(rows, zone) catch mistake { return "{mistake}" }
   "accepted"
 }
 
@@ -392,7 +394,7 @@ test "each lamp gets its own refits, whatever order the rows are in" {
 
 test "a refit outside the zone's dates is read by its first or last offset" {
   zone = read_zone("from,offset\n2026-10-25,+01:00\n2026-10-25T01:00Z,Z\n2026-10-26,unknown")
-  lamps = refitted("a,2026-01-01 12:00,1,\na,2027-06-30 24:00,2,", zone.clocks)
+  lamps = refitted("a,2026-01-01 12:00,1,\na,2027-06-30 24:00,2,", zone)
   expect lamps["a"].fittings.changes.map(change => change.at)
     == [utc("2026-01-01T11:00"), utc("2027-07-01T00:00")]
 }
@@ -466,15 +468,15 @@ test "a time in any column is accepted just when its offset is UTC or one of the
   (first, first_minutes) = written_offsets[each(0..written_offsets.size)]
   (later, later_minutes) = written_offsets[each(0..written_offsets.size)]
   changes = "2026-03-01T00:00+05:00,{later}\n2026-04-01T00:00-00:00,+09:00"
-  clocks = read_zone("from,offset\n2026-01-01,{first}\n{changes}\n2027-01-01,unknown").clocks
+  zone = read_zone("from,offset\n2026-01-01,{first}\n{changes}\n2027-01-01,unknown")
   for (offset, minutes) in written_offsets {
     cell = "2026-07-01 02:00{offset}"
     is_allowed = [0, first_minutes, later_minutes].has(minutes) and not offset.starts_with("-00")
     reason = "can't be read, since a cell holds one time, and the zone has no such offset"
     for (column, outcome) in [
-      ("start", outage_mistake("a,{cell},", clocks)),
-      ("end", outage_mistake("a,2026-06-01 00:00,{cell}", clocks)),
-      ("at", refit_mistake("a,{cell},none,", clocks)),
+      ("start", outage_mistake("a,{cell},", zone)),
+      ("end", outage_mistake("a,2026-06-01 00:00,{cell}", zone)),
+      ("at", refit_mistake("a,{cell},none,", zone)),
     ] {
       expect outcome == if is_allowed { "accepted" } else { "{column}: {cell} {reason}, on line 2" }
     }

@@ -69,13 +69,13 @@ fn run(options: Options) {
     }
   }
 
-  claim before inputs.read_outages(_, clocks, lamps) {
-    (last inputs.read_zone returned zone and zone.clocks == clocks)
+  claim before inputs.read_outages(_, zone, lamps) {
+    (last inputs.read_zone returned found_zone and identical(found_zone, zone))
       and (last inputs.read_lamps returned found and identical(found, lamps))
   }
 
-  claim before inputs.read_refits(_, clocks, schedules, lamps) {
-    (last inputs.read_zone returned zone and zone.clocks == clocks)
+  claim before inputs.read_refits(_, zone, schedules, lamps) {
+    (last inputs.read_zone returned found_zone and identical(found_zone, zone))
       and (any inputs.read_lamps(_, given) returned _ { identical(given, schedules) })
       and if options.outages is none {
         last inputs.read_lamps returned found and identical(lamps, found)
@@ -124,11 +124,11 @@ fn run(options: Options) {
 
   var by_name = load(options.lamps, text => inputs.read_lamps(text, schedules))
   if options.outages is some(file) {
-    load(file, text => inputs.read_outages(text, zone.clocks, edit by_name))
+    load(file, text => inputs.read_outages(text, zone, edit by_name))
   }
 
   if options.refits is some(file) {
-    load(file, text => inputs.read_refits(text, zone.clocks, schedules, edit by_name))
+    load(file, text => inputs.read_refits(text, zone, schedules, edit by_name))
   }
 
   lamps = by_name.values()
@@ -139,7 +139,7 @@ fn run(options: Options) {
     fail Failure.bad_input("{options.lamps.text()}: {too_many}")
   }
 
-  if zone.dates is some(dates) and not dates.cover(period) {
+  if zone.dates is some(dates) and not inputs.covers(dates, period) {
     covered = "from {dates.opening} until just before {dates.closing}"
     fail Failure.bad_input("{options.zone.text()}: the file only covers the days {covered}")
   }

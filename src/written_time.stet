@@ -1,6 +1,7 @@
 // Reads times and offsets as the input files write them.
 import time
 import ./clocks { ClockTime, Clocks, Offset, seconds_per_day }
+import ./zone { Zone }
 
 // The number that two digits at `at` spell.
 spec fn two_digits(text: [u8], at: Int) -> Int? {
@@ -187,11 +188,11 @@ pub fn Stamp.second_by_offset(self) -> Int? {
   @day * seconds_per_day + @time - try @offset
 }
 
-// Whether its offset, if it has one, is UTC or one of these. Any other is most likely the end of a
-// span, as in 20:00-23:00 or 20:00-00:00.
-pub fn Stamp.suits(self, zone_offsets: Set<Int>) -> Bool {
+// Whether its offset, if it has one, is UTC or one of the zone's. Any other is most likely the end
+// of a span, as in 20:00-23:00 or 20:00-00:00.
+pub fn Stamp.suits(self, zone: Zone) -> Bool {
   offset = @offset else return true
-  if offset == 0 { not @has_minus } else { zone_offsets.has(offset) }
+  if offset == 0 { not @has_minus } else { zone.has_offset(offset) }
 }
 
 // Why a local time doesn't name one second.
