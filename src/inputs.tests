@@ -1,16 +1,7 @@
+import ./inputs/readers {
+  just_night, lamps_of, mistake_in, outages_in, outages_of, refitted, schedules_of,
+}
 import ./samples { hour, london, steady, undimmed, utc }
-
-fn in_london() -> Zone { Zone.new(london(), none) }
-
-fn zone_mistake(text: Str) -> Text {
-  _ = read_zone(text) catch mistake { return "{mistake}" }
-  "accepted"
-}
-
-fn schedule_mistake(rows: Str) -> Text {
-  _ = read_schedules("schedule,from,to,percent\n{rows}") catch mistake { return "{mistake}" }
-  "accepted"
-}
 
 // A zone file for 2026, with these rows between its dates.
 fn zone_with(changes: Str) -> Text { "from,offset\n2026-01-01,Z\n{changes}\n2027-01-01,unknown\n" }
@@ -27,21 +18,26 @@ test "a file may be as a spreadsheet saves it" {
 }
 
 test "mistakes in a zone" {
-  expect zone_mistake("") == `the header has no column "from"`
-  expect zone_mistake("from,offset,From") == `the header has more than one column "from"`
-  expect zone_mistake("from,offset\n") == "there's no row with an offset"
-  expect zone_mistake("from,offset\n,1") == `offset: must be like +01:00, but is "1", on line 2`
-  expect zone_mistake("from,offset\n,unknown")
+  expect mistake_in(() => read_zone("")) == `the header has no column "from"`
+  expect mistake_in(() => read_zone("from,offset,From"))
+    == `the header has more than one column "from"`
+  expect mistake_in(() => read_zone("from,offset\n")) == "there's no row with an offset"
+  expect mistake_in(() => read_zone("from,offset\n,1"))
+    == `offset: must be like +01:00, but is "1", on line 2`
+  expect mistake_in(() => read_zone("from,offset\n,unknown"))
     == `offset: must be like +01:00, but is "unknown", on line 2`
-  expect zone_mistake("from,offset\n,Z,Z")
+  expect mistake_in(() => read_zone("from,offset\n,Z,Z"))
     == "a row has a different number of cells than the header, on line 2"
-  expect zone_mistake(zone_with("2026-03-29T01:00Z,1"))
+  expect mistake_in(() => read_zone(zone_with("2026-03-29T01:00Z,1")))
     == `offset: must be like +01:00, but is "1", on line 3`
-  expect zone_mistake(
-    zone_with("{each("", "2026-03-29", "2026-03-29T01:00", "2026-03-29T01:00:00.5Z")},Z")
+  expect mistake_in(
+    () => read_zone(
+      zone_with("{each("", "2026-03-29", "2026-03-29T01:00", "2026-03-29T01:00:00.5Z")},Z")
+    )
   ).starts_with("from: must be a whole second with its offset")
-  expect zone_mistake(zone_with("2026-03-29T01:00Z,+01:00\n2026-03-29T02:00+01:00,Z"))
-    == `from: must be later than the row above, but is "2026-03-29T02:00+01:00", on line 4`
+  expect mistake_in(
+    () => read_zone(zone_with("2026-03-29T01:00Z,+01:00\n2026-03-29T02:00+01:00,Z"))
+  ) == `from: must be later than the row above, but is "2026-03-29T02:00+01:00", on line 4`
 }
 
 const no_opening = `the first row, on line 2, has no opening date: add the first date that the file covers, as in "2026-01-01,+00:00"`
@@ -52,13 +48,13 @@ fn no_closing(line: Int) -> Text {
 
 test "a zone that lacks a date is told what to add" {
   change = "2026-03-29T01:00Z,+01:00"
-  expect zone_mistake("from,offset\n,Z\n{change}") == "{no_opening}; {no_closing(3)}"
-  expect zone_mistake("from,offset\n,Z\n,Z") == "{no_opening}; {no_closing(3)}"
-  expect zone_mistake("from,offset\n{change}") == "{no_opening}; {no_closing(2)}"
-  expect zone_mistake("from,offset\n2027-01-01,unknown") == no_opening
-  expect zone_mistake("from,offset\n2026-01-01,Z") == no_closing(2)
+  expect mistake_in(() => read_zone("from,offset\n,Z\n{change}")) == "{no_opening}; {no_closing(3)}"
+  expect mistake_in(() => read_zone("from,offset\n,Z\n,Z")) == "{no_opening}; {no_closing(3)}"
+  expect mistake_in(() => read_zone("from,offset\n{change}")) == "{no_opening}; {no_closing(2)}"
+  expect mistake_in(() => read_zone("from,offset\n2027-01-01,unknown")) == no_opening
+  expect mistake_in(() => read_zone("from,offset\n2026-01-01,Z")) == no_closing(2)
   for first in [",Z", change, "2026-01-01T00:00Z,Z", "2026-02-30,Z"] {
-    expect zone_mistake("from,offset\n{first}\n2027-01-01,unknown") == no_opening
+    expect mistake_in(() => read_zone("from,offset\n{first}\n2027-01-01,unknown")) == no_opening
   }
 
   for last in [
@@ -68,31 +64,31 @@ test "a zone that lacks a date is told what to add" {
     "2027-01-01,Z",
     "2027-01-01,Unknown",
   ] {
-    expect zone_mistake("from,offset\n2026-01-01,Z\n{last}") == no_closing(3)
+    expect mistake_in(() => read_zone("from,offset\n2026-01-01,Z\n{last}")) == no_closing(3)
   }
 }
 
 test "a zone closes later than it opens" {
   (closing, changes) = (each("2026-01-01", "2025-12-31"), each("", "2026-03-29T01:00Z,+01:00"))
-  expect zone_mistake("from,offset\n2026-01-01,Z\n{changes}\n{closing},unknown")
+  expect mistake_in(() => read_zone("from,offset\n2026-01-01,Z\n{changes}\n{closing},unknown"))
     == "from: must be later than the opening date, 2026-01-01, but is \"{closing}\", on line 4"
 }
 
 test "no row comes after a zone's closing row" {
   rows =
     each("2026-06-01T00:00Z,Z", "2028-01-01,unknown", "2027-03-28T01:00Z,Z\n2028-01-01,unknown")
-  expect zone_mistake("{zone_with("")}\n{rows}")
+  expect mistake_in(() => read_zone("{zone_with("")}\n{rows}"))
     == "no row may come after the closing row, on line 6"
 }
 
 test "a change's date, as it's written, is from the opening date to the closing date" {
   for from in ["2026-01-01T00:00+14:00", "2027-01-01T23:59-12:00", "2027-01-01 24:00Z"] {
-    expect zone_mistake(zone_with("{from},+01:00")) == "accepted"
+    expect mistake_in(() => read_zone(zone_with("{from},+01:00"))) == "accepted"
   }
 
   // The mistyped row is named, and not the good one below it.
   for from in ["2025-12-31T23:59-12:00", "2025-12-31T24:00Z", "2027-01-02T00:00+14:00"] {
-    expect zone_mistake(zone_with("{from},+01:00\n2026-10-25T01:00Z,Z"))
+    expect mistake_in(() => read_zone(zone_with("{from},+01:00\n2026-10-25T01:00Z,Z")))
       == "from: must be dated from 2026-01-01 to 2027-01-01, but is \"{from}\", on line 3"
   }
 }
@@ -109,29 +105,17 @@ test "a schedule's rows may be anywhere in the file" {
 }
 
 test "mistakes in a schedule" {
-  expect schedule_mistake(",23:00,05:00,50") == "the schedule has no name, on line 2"
-  expect schedule_mistake("a,23:00,05:00,101") == "percent: must be 0 to 100, on line 2"
-  expect schedule_mistake("a,24:00,05:00,50")
+  expect mistake_in(() => schedules_of(",23:00,05:00,50")) == "the schedule has no name, on line 2"
+  expect mistake_in(() => schedules_of("a,23:00,05:00,101"))
+    == "percent: must be 0 to 100, on line 2"
+  expect mistake_in(() => schedules_of("a,24:00,05:00,50"))
     == `from: must be from 00:00 to 23:59:59, but is "24:00", on line 2`
-  expect schedule_mistake("a,23:00,5am,50")
+  expect mistake_in(() => schedules_of("a,23:00,5am,50"))
     == `to: must be from 00:00 to 24:00, but is "5am", on line 2`
-  expect schedule_mistake("a,05:00,05:00,50")
+  expect mistake_in(() => schedules_of("a,05:00,05:00,50"))
     == "from and to are the same (a whole day is 00:00 to 24:00), on line 2"
-  expect schedule_mistake("a,23:00,05:00,50\na,04:59,06:00,50")
+  expect mistake_in(() => schedules_of("a,23:00,05:00,50\na,04:59,06:00,50"))
     == `the schedule "a" has windows that overlap, on line 3`
-}
-
-fn just_night() -> Map<Text, Schedule> {
-  read_schedules("schedule,from,to,percent\nnight,23:00,05:00,50")
-}
-
-fn lamps_of(rows: Str) -> Map<Text, Lamp> {
-  read_lamps("lamp,latitude,longitude,watts,schedule\n{rows}", just_night())
-}
-
-fn lamp_mistake(rows: Str) -> Text {
-  _ = lamps_of(rows) catch mistake { return "{mistake}" }
-  "accepted"
 }
 
 test "a lamp has a place, its watts and perhaps a schedule" {
@@ -204,32 +188,21 @@ table BadLamps     | rows: Str            | message: Str {
 
 test "mistakes in the lamps" {
   bad = each(BadLamps.all)
-  expect lamp_mistake(bad.rows) == bad.message
-}
-
-fn outages_of(text: Str, zone: Zone = in_london()) -> List<Outage> {
-  var lamps = lamps_of("a,0,0,1,\nb,0,0,1,")
-  read_outages(text, zone, edit lamps)
-  lamps["a"].outages
-}
-
-fn outage_mistake(rows: Str, zone: Zone = in_london()) -> Text {
-  _ = outages_of("lamp,start,end\n{rows}", zone) catch mistake { return "{mistake}" }
-  "accepted"
+  expect mistake_in(() => lamps_of(bad.rows)) == bad.message
 }
 
 test "an outage belongs to its own lamp, and may not have ended" {
   rows = "a,2026-07-01 23:00,2026-07-02 01:00\nb,2026-01-01 00:00,\na,2026-12-01T00:00Z,"
-  expect outages_of("lamp,start,end\n{rows}") == [
+  expect outages_of(rows) == [
     Outage { start: utc("2026-07-01T22:00"), end: utc("2026-07-02T00:00") },
     Outage { start: utc("2026-12-01T00:00"), end: Int.max_value() },
   ]
 }
 
 test "an outage's cells are found by their column's name, and only a blank row is ignored" {
-  expect outages_of("End,lamp,start,remark\n , ,,\n1970-01-01 00:02 , a,1970-01-01 00:01,\n")
+  expect outages_in("End,lamp,start,remark\n , ,,\n1970-01-01 00:02 , a,1970-01-01 00:01,\n")
     == [Outage { start: 60, end: 120 }]
-  expect outages_of("End,lamp,start,remark\n,,,a fuse blew\n") fails Mistake { .. }
+  expect outages_in("End,lamp,start,remark\n,,,a fuse blew\n") fails Mistake { .. }
 }
 
 test "an outage outside the zone's dates is read by its first or last offset" {
@@ -241,41 +214,41 @@ test "an outage outside the zone's dates is read by its first or last offset" {
 }
 
 test "an outage is widened to whole seconds" {
-  expect outages_of("lamp,start,end\na,1970-01-01T00:00:01.9Z,1970-01-01T00:00:03.1Z")
+  expect outages_of("a,1970-01-01T00:00:01.9Z,1970-01-01T00:00:03.1Z")
     == [Outage { start: 1, end: 4 }]
 }
 
 test "an outage can't end before it starts, even within one second" {
   end = each("01", "01.000", "01.1", "01.49999999999", "01.05")
-  expect outage_mistake("a,1970-01-01T00:00:01.5Z,1970-01-01T00:00:{end}Z")
+  expect mistake_in(() => outages_of("a,1970-01-01T00:00:01.5Z,1970-01-01T00:00:{end}Z"))
     == "the outage ends before it starts, on line 2"
 }
 
 test "an outage may begin and end within one second" {
   end = each("01.5", "01.500", "01.50001", "01.6", "02")
-  expect outages_of("lamp,start,end\na,1970-01-01T00:00:01.50Z,1970-01-01T00:00:{end}Z")
+  expect outages_of("a,1970-01-01T00:00:01.50Z,1970-01-01T00:00:{end}Z")
     == [Outage { start: 1, end: 2 }]
 }
 
 test "outages without a header aren't taken for an empty list" {
-  expect outages_of("a,2026-07-01 23:00,2026-07-02 01:00\n") fails Mistake { .. }
+  expect outages_in("a,2026-07-01 23:00,2026-07-02 01:00\n") fails Mistake { .. }
 }
 
 test "mistakes in the outages" {
-  expect outage_mistake("c,2026-07-01 23:00,") == `--lamps has no lamp "c", on line 2`
-  expect outage_mistake("a,2026-07-01 23:00,2026-07-01 01:00")
+  expect mistake_in(() => outages_of("c,2026-07-01 23:00,")) == `--lamps has no lamp "c", on line 2`
+  expect mistake_in(() => outages_of("a,2026-07-01 23:00,2026-07-01 01:00"))
     == "the outage ends before it starts, on line 2"
-  expect outage_mistake("a,2026-07-01 23:00,2026-07-02")
+  expect mistake_in(() => outages_of("a,2026-07-01 23:00,2026-07-02"))
     == `end: must be like 2026-03-29T22:30, but is "2026-07-02", on line 2`
-  expect outage_mistake("a,2026-03-29 01:30,")
+  expect mistake_in(() => outages_of("a,2026-03-29 01:30,"))
     == "start: 2026-03-29 01:30 never happened, since the clocks skipped it, on line 2"
-  expect outage_mistake("a,2026-10-25 01:30,").contains("so add its UTC offset")
+  expect mistake_in(() => outages_of("a,2026-10-25 01:30,")).contains("so add its UTC offset")
 }
 
 // To a CSV reader, the first ditto mark opens a quoted cell and the second closes it.
 test "ditto marks don't hide a row" {
   rows = "b,2026-10-24 20:00,,\"\na,2026-10-24 20:00,,\"\n"
-  expect outages_of("lamp,start,end,cause\nb,2026-10-23 20:00,,storm\n{rows}") fails Mistake {
+  expect outages_in("lamp,start,end,cause\nb,2026-10-23 20:00,,storm\n{rows}") fails Mistake {
     message: `a quote isn't closed, on line 3 (keep notes on one line, and write a ditto mark as """")`,
   }
 }
@@ -302,7 +275,7 @@ test "whatever the remarks are, a file gives every outage that was typed or is r
   ]
   for index, remark in remarks { rows[index].insert(column, remark.typed) }
 
-  found = outages_of(rows.map(row => row.join(",")).join(line_end)) catch _ {
+  found = outages_in(rows.map(row => row.join(",")).join(line_end)) catch _ {
     expect not remarks.all(remark => remark.is_whole)
     return
   }
@@ -315,14 +288,16 @@ test "any other line that isn't CSV is named too" {
   row = each(`a,6",`, `a,"6"7,`, "\u{feff}\"a\",,", "a,\r,", "a,,\r", "a,,\r\r\n")
   text = "\u{feff}lamp,start,end\r\n\n{row}"
   expect csv.rows(text, ',') fails csv.ParseError { line: 3, .. }
-  expect outages_of(text) fails csv.ParseError { line: 3, .. }
+  expect outages_in(text) fails csv.ParseError { line: 3, .. }
 }
 
 test "a no-break space after a name doesn't make another schedule or lamp" {
   rows = "night,22:00,23:00,50\nnight\u{a0},23:00,05:00,0"
-  expect read_schedules("schedule,from,to,percent\n{rows}").keys() == ["night"]
-  expect lamp_mistake("a,0,0,1,\na\u{a0},0,0,1,") == `the lamp "a" is listed twice, on line 3`
-  expect lamp_mistake("{each("\u{a0}", "\u{200b}")},0,0,1,") == "the lamp has no name, on line 2"
+  expect schedules_of(rows).keys() == ["night"]
+  expect mistake_in(() => lamps_of("a,0,0,1,\na\u{a0},0,0,1,"))
+    == `the lamp "a" is listed twice, on line 3`
+  expect mistake_in(() => lamps_of("{each("\u{a0}", "\u{200b}")},0,0,1,"))
+    == "the lamp has no name, on line 2"
 }
 
 const unseen: List<Text> = [
@@ -338,12 +313,13 @@ const unseen: List<Text> = [
 test "any mix of spaces and invisible characters is ignored around a name, but not inside it" {
   mix = "{unseen[each(0..unseen.size)]}{unseen[each(0..unseen.size)]}"
   for name in ["{mix}é", "é{mix}"] {
-    expect lamp_mistake("é,0,0,1,\n{name},0,0,1,") == `the lamp "é" is listed twice, on line 3`
-    expect schedule_mistake("é,22:00,23:00,50\n{name},22:00,23:00,0")
+    expect mistake_in(() => lamps_of("é,0,0,1,\n{name},0,0,1,"))
+      == `the lamp "é" is listed twice, on line 3`
+    expect mistake_in(() => schedules_of("é,22:00,23:00,50\n{name},22:00,23:00,0"))
       == `the schedule "é" has windows that overlap, on line 3`
   }
 
-  expect lamp_mistake("{mix},0,0,1,") == "the lamp has no name, on line 2"
+  expect mistake_in(() => lamps_of("{mix},0,0,1,")) == "the lamp has no name, on line 2"
   expect lamps_of("ab,0,0,1,{mix}\n{mix}\na{mix}b,0,0,1,").keys() == ["ab", "a{mix}b"]
 }
 
@@ -358,19 +334,7 @@ test "a line of spaces, or two ignored columns with one name, isn't a mistake" {
     ",,\nlamp,start,end\n{row}\n",
     "lamp,start,end,note,Note\n{row},fuse,storm\n",
   )
-  expect outages_of(text) == [Outage { start: 60, end: 120 }]
-}
-
-// The lamp a has 70 watts at first, and b is yet to be installed.
-fn refitted(rows: Str, zone: Zone = in_london()) -> Map<Text, Lamp> {
-  var lamps = lamps_of("a,0,0,70,\nb,0,0,none,")
-  read_refits("lamp,at,watts,schedule\n{rows}", zone, just_night(), edit lamps)
-  lamps
-}
-
-fn refit_mistake(rows: Str, zone: Zone = in_london()) -> Text {
-  _ = refitted(rows, zone) catch mistake { return "{mistake}" }
-  "accepted"
+  expect outages_in(text) == [Outage { start: 60, end: 120 }]
 }
 
 test "each lamp gets its own refits, whatever order the rows are in" {
@@ -416,12 +380,12 @@ table BadRefit     | row: Str                        | message: Str {
 
 test "mistakes in a refit" {
   bad = each(BadRefit.all)
-  expect refit_mistake(bad.row) == "{bad.message}, on line 2"
+  expect mistake_in(() => refitted(bad.row)) == "{bad.message}, on line 2"
 }
 
 test "of two refits at one moment, however it's written, the lower is refused" {
   (at, watts) = (each("2026-07-01 24:00", "2026-07-01T23:00Z"), each("24", "none"))
-  expect refit_mistake("a,2026-07-02 00:00,{watts},\nb,{at},1,\n\na,{at},{watts},")
+  expect mistake_in(() => refitted("a,2026-07-02 00:00,{watts},\nb,{at},1,\n\na,{at},{watts},"))
     == "the lamp has another refit at the same moment, on line 5"
 }
 
@@ -446,9 +410,9 @@ test "refits are accepted just when none clashes, and a row that clashes is name
   }
 
   expect if mistakes.is_empty() {
-    refit_mistake(text) == "accepted"
+    mistake_in(() => refitted(text)) == "accepted"
   } else {
-    mistakes.has(refit_mistake(text))
+    mistakes.has(mistake_in(() => refitted(text)))
   }
 }
 
@@ -474,9 +438,9 @@ test "a time in any column is accepted just when its offset is UTC or one of the
     is_allowed = [0, first_minutes, later_minutes].has(minutes) and not offset.starts_with("-00")
     reason = "can't be read, since a cell holds one time, and the zone has no such offset"
     for (column, outcome) in [
-      ("start", outage_mistake("a,{cell},", zone)),
-      ("end", outage_mistake("a,2026-06-01 00:00,{cell}", zone)),
-      ("at", refit_mistake("a,{cell},none,", zone)),
+      ("start", mistake_in(() => outages_of("a,{cell},", zone))),
+      ("end", mistake_in(() => outages_of("a,2026-06-01 00:00,{cell}", zone))),
+      ("at", mistake_in(() => refitted("a,{cell},none,", zone))),
     ] {
       expect outcome == if is_allowed { "accepted" } else { "{column}: {cell} {reason}, on line 2" }
     }
@@ -512,12 +476,13 @@ test "outages are accepted just when no open one has ended, and the first that h
   ended = rows.filter(row => row.2 is not :open).map(row => (row.0, row.1.second))
   first = rows.find_where(row => row.2 is :open and ended.has((row.0, row.1.second)))
   expect if first is some(at) {
-    outage_mistake(text).ends_with("(remove this row if the lamp was repaired), on line {at + 2}")
+    mistake_in(() => outages_of(text))
+      .ends_with("(remove this row if the lamp was repaired), on line {at + 2}")
   } else {
-    outage_mistake(text) == "accepted"
+    mistake_in(() => outages_of(text)) == "accepted"
   }
 
   // A row that's wrong by itself is reported first, even from the end of the file.
-  expect outage_mistake("{text}c,2026-07-02 00:00,")
+  expect mistake_in(() => outages_of("{text}c,2026-07-02 00:00,"))
     == "--lamps has no lamp \"c\", on line {rows.size + 2}"
 }
