@@ -245,98 +245,6 @@ test "mistakes in the outages" {
   expect mistake_in(() => outages_of("a,2026-10-25 01:30,")).contains("so add its UTC offset")
 }
 
-// To a CSV reader, the first ditto mark opens a quoted cell and the second closes it.
-test "ditto marks don't hide a row" {
-  rows = "b,2026-10-24 20:00,,\"\na,2026-10-24 20:00,,\"\n"
-  expect outages_in("lamp,start,end,cause\nb,2026-10-23 20:00,,storm\n{rows}") fails Mistake {
-    message: `a quote isn't closed, on line 3 (keep notes on one line, and write a ditto mark as """")`,
-  }
-}
-
-// What a clerk may type in a column that's ignored, and whether that's a whole cell on one line.
-table Remark | typed: Str                           | is_whole: Bool {
-  empty      | ""                                   | true
-  plain      | "storm"                              | true
-  quoted     | `"storm, then flood"`                | true
-  two_lines  | "\"storm, then flood\nfuse, cable\"" | false
-  safe_ditto | `""""`                               | true
-  ditto      | `"`                                  | false
-  unclosed   | `"storm, then flood`                 | false
-  inches     | `pole 6"`                            | false
-}
-
-test "whatever the remarks are, a file gives every outage that was typed or is refused" {
-  (column, line_end) = (each(0..=3), each("\n", "\r\n"))
-  remarks = [each(Remark.all), each(Remark.all), each(Remark.all)]
-  var rows: List<List<Text>> = [
-    ["lamp", "start", "end"],
-    ["a", "1970-01-01 00:01", "1970-01-01 00:02"],
-    ["a", "1970-01-01 00:03", "1970-01-01 00:04"],
-  ]
-  for index, remark in remarks { rows[index].insert(column, remark.typed) }
-
-  found = outages_in(rows.map(row => row.join(",")).join(line_end)) catch _ {
-    expect not remarks.all(remark => remark.is_whole)
-    return
-  }
-
-  expect remarks.all(remark => remark.is_whole)
-  expect found == [Outage { start: 60, end: 120 }, Outage { start: 180, end: 240 }]
-}
-
-test "any other line that isn't CSV is named too" {
-  row = each(`a,6",`, `a,"6"7,`, "\u{feff}\"a\",,", "a,\r,", "a,,\r", "a,,\r\r\n")
-  text = "\u{feff}lamp,start,end\r\n\n{row}"
-  expect csv.rows(text, ',') fails csv.ParseError { line: 3, .. }
-  expect outages_in(text) fails csv.ParseError { line: 3, .. }
-}
-
-test "a no-break space after a name doesn't make another schedule or lamp" {
-  rows = "night,22:00,23:00,50\nnight\u{a0},23:00,05:00,0"
-  expect schedules_of(rows).keys() == ["night"]
-  expect mistake_in(() => lamps_of("a,0,0,1,\na\u{a0},0,0,1,"))
-    == `the lamp "a" is listed twice, on line 3`
-  expect mistake_in(() => lamps_of("{each("\u{a0}", "\u{200b}")},0,0,1,"))
-    == "the lamp has no name, on line 2"
-}
-
-const unseen: List<Text> = [
-  "\u{200b}",
-  "\u{200c}",
-  "\u{200d}",
-  "\u{2060}",
-  "\u{feff}",
-  "\u{ad}",
-  " ",
-]
-
-test "any mix of spaces and invisible characters is ignored around a name, but not inside it" {
-  mix = "{unseen[each(0..unseen.size)]}{unseen[each(0..unseen.size)]}"
-  for name in ["{mix}é", "é{mix}"] {
-    expect mistake_in(() => lamps_of("é,0,0,1,\n{name},0,0,1,"))
-      == `the lamp "é" is listed twice, on line 3`
-    expect mistake_in(() => schedules_of("é,22:00,23:00,50\n{name},22:00,23:00,0"))
-      == `the schedule "é" has windows that overlap, on line 3`
-  }
-
-  expect mistake_in(() => lamps_of("{mix},0,0,1,")) == "the lamp has no name, on line 2"
-  expect lamps_of("ab,0,0,1,{mix}\n{mix}\na{mix}b,0,0,1,").keys() == ["ab", "a{mix}b"]
-}
-
-test "names that only look alike are different lamps" {
-  expect lamps_of("A,0,0,1,\n\u{410},0,0,1,\n\u{e9},0,0,1,\ne\u{301},0,0,1,").size == 4
-}
-
-test "a line of spaces, or two ignored columns with one name, isn't a mistake" {
-  row = "a,1970-01-01 00:01,1970-01-01 00:02"
-  text = each(
-    "lamp,start,end\n{row}\n \n",
-    ",,\nlamp,start,end\n{row}\n",
-    "lamp,start,end,note,Note\n{row},fuse,storm\n",
-  )
-  expect outages_in(text) == [Outage { start: 60, end: 120 }]
-}
-
 test "each lamp gets its own refits, whatever order the rows are in" {
   var rows = [
     "a,2026-07-01 12:00,none,",

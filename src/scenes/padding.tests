@@ -1,6 +1,8 @@
 // Spaces and invisible characters around a cell, and rows that have nothing else.
 import server/scenarios
+import /src/inputs/readers { lamps_of, mistake_in, outages_in, schedules_of }
 import /src/main { ExampleFile, expect_same_report, refusal }
+import /src/outages { Outage }
 import ./towns { one_plain_lamp, report_of }
 
 const invisible = "\u{200b} \u{200c}\u{200d}\u{a0}\u{2060}\u{feff}\t\u{ad}"
@@ -39,4 +41,50 @@ test "an invisible character doesn't bill a lamp twice, or hide it from its outa
     == refusal(`lamps.csv: the lamp "A" is listed twice, on line 3`)
   expect one_plain_lamp().with_file(:outages, "{rows.join("\n")}\n").bill("2026-10-24")
     == report_of(expected)
+}
+
+test "a no-break space after a name doesn't make another schedule or lamp" {
+  rows = "night,22:00,23:00,50\nnight\u{a0},23:00,05:00,0"
+  expect schedules_of(rows).keys() == ["night"]
+  expect mistake_in(() => lamps_of("a,0,0,1,\na\u{a0},0,0,1,"))
+    == `the lamp "a" is listed twice, on line 3`
+  expect mistake_in(() => lamps_of("{each("\u{a0}", "\u{200b}")},0,0,1,"))
+    == "the lamp has no name, on line 2"
+}
+
+const unseen: List<Text> = [
+  "\u{200b}",
+  "\u{200c}",
+  "\u{200d}",
+  "\u{2060}",
+  "\u{feff}",
+  "\u{ad}",
+  " ",
+]
+
+test "any mix of spaces and invisible characters is ignored around a name, but not inside it" {
+  mix = "{unseen[each(0..unseen.size)]}{unseen[each(0..unseen.size)]}"
+  for name in ["{mix}é", "é{mix}"] {
+    expect mistake_in(() => lamps_of("é,0,0,1,\n{name},0,0,1,"))
+      == `the lamp "é" is listed twice, on line 3`
+    expect mistake_in(() => schedules_of("é,22:00,23:00,50\n{name},22:00,23:00,0"))
+      == `the schedule "é" has windows that overlap, on line 3`
+  }
+
+  expect mistake_in(() => lamps_of("{mix},0,0,1,")) == "the lamp has no name, on line 2"
+  expect lamps_of("ab,0,0,1,{mix}\n{mix}\na{mix}b,0,0,1,").keys() == ["ab", "a{mix}b"]
+}
+
+test "names that only look alike are different lamps" {
+  expect lamps_of("A,0,0,1,\n\u{410},0,0,1,\n\u{e9},0,0,1,\ne\u{301},0,0,1,").size == 4
+}
+
+test "a line of spaces, or two ignored columns with one name, isn't a mistake" {
+  row = "a,1970-01-01 00:01,1970-01-01 00:02"
+  text = each(
+    "lamp,start,end\n{row}\n \n",
+    ",,\nlamp,start,end\n{row}\n",
+    "lamp,start,end,note,Note\n{row},fuse,storm\n",
+  )
+  expect outages_in(text) == [Outage { start: 60, end: 120 }]
 }
