@@ -143,7 +143,8 @@ fn watts_as_read(cell: Str) -> Text {
   "{watts else panic("the cell isn't none")}"
 }
 
-// The csv module read this column until it could say none.
+// The column is text to the csv module, so that it can hold `none`. Its numbers should still follow
+// the same rules as those that the module reads.
 test "a number of watts is accepted or refused just as the csv module would" {
   for sign in ["", "+", "-", "'"] {
     for digits in ["", "0", "070", "70.", ".5", "1.500", "1.0001", "7 0", "9223372036854775.808"] {

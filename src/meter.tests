@@ -15,12 +15,9 @@ fn measure(clocks: Clocks, date: Str, schedule: Schedule, outages: [Outage] = []
   Meter.new(clocks, Timeline.constant(true), outages, fittings).measure(day(date))
 }
 
-fn hours(elapsed: Int, burned: Int, percent_hours: Int) -> Usage {
-  Usage {
-    elapsed_seconds: elapsed * hour,
-    burn_seconds: burned * hour,
-    drawn: percent_hours * hour,
-  }
+// `drawn` is the sum of each hour's milliwatts times its percentage.
+fn hours(elapsed: Int, burned: Int, drawn: Int) -> Usage {
+  Usage { elapsed_seconds: elapsed * hour, burn_seconds: burned * hour, drawn: drawn * hour }
 }
 
 test "a repeated hour counts twice at its level, and a skipped hour never counts" {
@@ -91,7 +88,7 @@ test "agrees with a model that looks at each hour" (
   meter = Meter.new(Clocks { offsets }, is_dark, outages, fittings)
 
   for date in 0..4 {
-    var elapsed = 0, burned = 0, percent_hours = 0
+    var elapsed = 0, burned = 0, drawn = 0
     for at in -48..144 {
       local = at + (changes.sorted().last_where(change => change.0 <= at)?.1 else 0)
       if local.floor_div(24) != date { continue }
@@ -101,9 +98,9 @@ test "agrees with a model that looks at each hour" (
       (milliwatts, from, to, percent) = had else continue
       level = if (local - from).floor_mod(24) < (to - from).floor_mod(24) { percent } else { 100 }
       if level > 0 { burned += 1 }
-      percent_hours += level * milliwatts
+      drawn += level * milliwatts
     }
 
-    expect meter.measure(date) == hours(elapsed, burned, percent_hours)
+    expect meter.measure(date) == hours(elapsed, burned, drawn)
   }
 }
