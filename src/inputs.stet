@@ -7,7 +7,7 @@ import ./bill { Lamp, Period }
 import ./clocks { ClockTime, Clocks, Offset }
 import ./dimming { Percent, Schedule, Window }
 import ./fittings { Fitting, Fittings, Power, Watts, ever_has_schedule, schedule_names }
-import ./outages { Outage, agree_on_repairs, is_unpowered }
+import ./outages { Outage, agree_on_repairs }
 import ./sun { Latitude, Longitude, Place }
 import ./timeline { Change, Timeline }
 import ./written_time {
@@ -26,14 +26,17 @@ pub Mistake is Shown {
 // What's wrong with the row that's being read. Its line is added later, as the csv module does.
 data BadRow { message: Text }
 
-fn BadRow.on_line(self, line: Int) -> Mistake { Mistake { message: "{@message}, on line {line}" } }
+fn BadRow.on_line(self, line: Int) -> Mistake { Mistake { message: with_line(@message, line) } }
+
+// Names a line in the same words as the csv module's errors do.
+fn with_line(subject: Str, line: Int) -> Text { "{subject}, on line {line}" }
 
 // Returns a file's bytes as text, or names the first line that isn't UTF-8.
 pub fn as_text(bytes: [u8]) -> Str {
   if bytes.utf8() is some(text) { return text }
   at = bytes.find_invalid_utf8() else panic("the bytes aren't UTF-8")
   line = bytes[..at].count(byte => byte == '\n') + 1
-  fail Mistake { message: "it isn't UTF-8 text, on line {line} (save the file as UTF-8)" }
+  fail Mistake { message: with_line("it isn't UTF-8 text", line) + " (save the file as UTF-8)" }
 }
 
 // The cells of each line of a file. A row is one line, whatever quotes it has.
@@ -88,7 +91,7 @@ fn split_line(text: Str, line: Size) -> List<Text> {
 
 fn runs_over(line: Int) -> Mistake {
   advice = `keep notes on one line, and write a ditto mark as """"`
-  Mistake { message: "a quote isn't closed, on line {line} ({advice})" }
+  Mistake { message: with_line("a quote isn't closed", line) + " ({advice})" }
 }
 
 // Spaces are ignored around a cell, and so are the invisible characters that come with pasted text.
@@ -318,8 +321,8 @@ fn read_dates(rows: [(ZoneRow, Int)]) -> Dates {
   (last, last_line) = rows[rows.size - 1]
   opening = if first.is_closing() { none } else { time.Date.parse(first.from) }
   closing = if last.is_closing() { time.Date.parse(last.from) } else { none }
-  no_opening = "the first row, on line {first_line}, has no opening date: {how_to_open}"
-  no_closing = "the last row, on line {last_line}, has no closing date: {how_to_close}"
+  no_opening = with_line("the first row", first_line) + ", has no opening date: {how_to_open}"
+  no_closing = with_line("the last row", last_line) + ", has no closing date: {how_to_close}"
   dates = match (opening, closing) {
     (none, none) => fail Mistake { message: "{no_opening}; {no_closing}" }
     (none, _) => fail Mistake { message: no_opening }
