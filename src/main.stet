@@ -8,6 +8,7 @@ import ./bill { Decimals, Period }
 import ./dimming { Schedule }
 import ./fittings
 import ./inputs
+import ./inputs/rows { as_text }
 import ./outages
 import ./report
 import ./sun { Depression }
@@ -34,7 +35,7 @@ type Failure = bad_input(Text) | write_failed(Text)
 
 fn load<T: Owned, E: Shown>(file: cli.File, parse: fn(Str) -> T fails E) -> T {
   bytes = io.read(file.path()) catch e { fail Failure.bad_input("{e.unquoted()}") }
-  text = inputs.as_text(bytes) catch e { fail Failure.bad_input("{file.text()}: {e}") }
+  text = as_text(bytes) catch e { fail Failure.bad_input("{file.text()}: {e}") }
   parse(text) catch e { fail Failure.bad_input("{file.text()}: {e}") }
 }
 

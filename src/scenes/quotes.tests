@@ -1,7 +1,7 @@
 // Quotes, ditto marks, and cells that run over a line break.
 import csv
 import server/scenarios { CommandResult, run_command, write_file }
-import /src/inputs { Mistake }
+import /src/inputs/mistakes { Mistake }
 import /src/inputs/readers { outages_in }
 import /src/main { ExampleFile, all_files, october, refusal, with_tool }
 import /src/outages { Outage }
