@@ -9,6 +9,8 @@ import ./dimming { Schedule }
 import ./fittings
 import ./inputs
 import ./inputs/rows { as_text }
+import ./inputs/schedules_file { read_schedules }
+import ./inputs/zone_file { read_zone, zone_file_covers }
 import ./outages
 import ./report
 import ./sun { Depression }
@@ -48,10 +50,10 @@ fn run(options: Options) {
   // Nothing is printed until each file that was given has been read and has no mistake.
   claim never uses Stdout except [io.with_stdout]
   claim before io.with_stdout(_) {
-    (any inputs.read_zone(text) returned _ { was_read(options.zone, text) })
+    (any read_zone(text) returned _ { was_read(options.zone, text) })
       and (any inputs.read_lamps(text, _) returned _ { was_read(options.lamps, text) })
       and (if options.schedules is some(file) {
-        any inputs.read_schedules(text) returned _ { was_read(file, text) }
+        any read_schedules(text) returned _ { was_read(file, text) }
       })
       and (if options.outages is some(file) {
         any inputs.read_outages(text, _, _) returned _ { was_read(file, text) }
@@ -66,17 +68,17 @@ fn run(options: Options) {
     if options.schedules is none {
       schedules.is_empty()
     } else {
-      last inputs.read_schedules returned found and identical(found, schedules)
+      last read_schedules returned found and identical(found, schedules)
     }
   }
 
   claim before inputs.read_outages(_, zone, lamps) {
-    (last inputs.read_zone returned found_zone and identical(found_zone, zone))
+    (last read_zone returned found_zone and identical(found_zone, zone))
       and (last inputs.read_lamps returned found and identical(found, lamps))
   }
 
   claim before inputs.read_refits(_, zone, schedules, lamps) {
-    (last inputs.read_zone returned found_zone and identical(found_zone, zone))
+    (last read_zone returned found_zone and identical(found_zone, zone))
       and (any inputs.read_lamps(_, given) returned _ { identical(given, schedules) })
       and if options.outages is none {
         last inputs.read_lamps returned found and identical(lamps, found)
@@ -86,7 +88,7 @@ fn run(options: Options) {
   }
 
   claim before report.write(lamps, clocks, angle, period, decimals, _) {
-    (last inputs.read_zone returned zone and zone.clocks == clocks)
+    (last read_zone returned zone and zone.clocks == clocks)
       and identical(angle, options.angle)
       and period.first == options.from.day_number()
       and period.last == options.to.day_number()
@@ -102,7 +104,7 @@ fn run(options: Options) {
 
   // No day is billed unless the zone file covers it.
   claim before report.write(_, _, _, period, _, _) {
-    every day in period.first..=period.last { inputs.zone_file_covers(day) }
+    every day in period.first..=period.last { zone_file_covers(day) }
   }
 
   // No lamp is left out for good by an outage that's also listed as ended.
@@ -116,9 +118,9 @@ fn run(options: Options) {
   claim if succeeds { report.write returned _ and report.write.calls.size == 1 }
   claim if succeeds { io.with_stdout returned _ }
 
-  zone = load(options.zone, inputs.read_zone)
+  zone = load(options.zone, read_zone)
   schedules = if options.schedules is some(file) {
-    load(file, inputs.read_schedules)
+    load(file, read_schedules)
   } else {
     Map<Text, Schedule>()
   }
