@@ -3,113 +3,19 @@ import csv
 import ./bill { Lamp, Period }
 import ./clocks { Clocks }
 import ./dimming { Schedule }
-import ./fittings { Fitting, Fittings, Power, Watts, ever_has_schedule, schedule_names }
+import ./fittings { Fitting, Fittings, ever_has_schedule, schedule_names }
+import ./inputs/cells { fitting_of, is_written_as, read_time, read_watts }
+import ./inputs/lamps_file { LampRow }
 import ./inputs/mistakes { BadRow, misread, unlisted }
 import ./inputs/rows { decode_row, each_row, has_decoded, rows_in }
 import ./inputs/schedules_file { WindowRow }
 import ./outages { Outage, agree_on_repairs }
-import ./sun { Latitude, Longitude, Place }
 import ./timeline { Change }
-import ./written_time { Stamp, falls_in, has_fraction }
+import ./written_time { falls_in, has_fraction }
 import ./zone { Dates, Zone }
 
 pub fn covers(dates: Dates, period: Period) -> Bool {
   dates.opening.day_number() <= period.first and period.last < dates.closing.day_number()
-}
-
-// Whether a row's watts and schedule stand for this fitting, or for there being no lamp.
-spec fn is_written_as(
-  fitting: Fitting?,
-  watts: Str,
-  schedule: Str,
-  schedules: Map<Text, Schedule>,
-) -> Bool {
-  some(fitted) = fitting else return watts == "none" and schedule.is_empty()
-  Power.read(watts) == fitted.watts
-    and fitted.schedule_name == schedule
-    and if schedule.is_empty() {
-      fitted.schedule.windows.is_empty()
-    } else {
-      schedules.get(schedule) == fitted.schedule
-    }
-}
-
-// Returns none if there's no lamp. A number is read just as the csv module would read it.
-fn read_watts(cell: Str) -> Watts? {
-  if cell == "none" { return none }
-
-  expected = "must be a number with at most 3 decimal places"
-  if cell.is_empty() { fail BadRow { message: "watts: is empty, but {expected}" } }
-
-  // A spreadsheet writes 1.5E+03 for a number whose other digits it has dropped.
-  is_scaled_up = cell.lower_ascii().cut('e').1 is some(power) and not power.starts_with("-")
-  if is_scaled_up or Power.read(cell) is not some(number) {
-    fail BadRow { message: "watts: {expected}" }
-  }
-
-  some(Watts.of(number) else fail BadRow { message: "watts: can't be negative" })
-}
-
-fn fitting_of(watts: Watts?, schedule_name: Str, schedules: Map<Text, Schedule>) -> Fitting? {
-  if watts is none and not schedule_name.is_empty() {
-    fail misread("schedule", schedule_name, "empty when the watts are none")
-  }
-
-  Fitting { watts: try watts, schedule: find_schedule(schedules, schedule_name), schedule_name }
-}
-
-data LampRow { lamp: Text, latitude: Latitude, longitude: Longitude, watts: Text, schedule: Text }
-LampRow is csv.Csv
-
-spec fn LampRow.stands_for(self, lamp: Lamp, schedules: Map<Text, Schedule>) -> Bool {
-  lamp.name == @lamp
-    and identical(lamp.place, Place { latitude: @latitude, longitude: @longitude })
-    and is_written_as(lamp.fittings.first, @watts, @schedule, schedules)
-    and lamp.fittings.changes.is_empty()
-    and lamp.outages.is_empty()
-}
-
-// Returns the lamps by name, in the file's order, with no outages or refits yet.
-pub fn read_lamps(text: Str, schedules: Map<Text, Schedule>) -> Map<Text, Lamp> {
-  claim if succeeds { has_decoded<LampRow>(rows_in(text)) }
-  claim if succeeds { result.size == decode_row<LampRow>.calls.size }
-  claim if succeeds {
-    every decode_row<LampRow> returned row {
-      result.get(row.lamp) is some(lamp) and row.stands_for(lamp, schedules)
-    }
-  }
-
-  claim if succeeds {
-    every name, lamp in result {
-      any decode_row<LampRow> returned row { row.lamp == name and row.stands_for(lamp, schedules) }
-    }
-  }
-
-  var lamps = Map<Text, Lamp>()
-  each_row<LampRow>(text, (row, _) => {
-    watts = read_watts(row.watts)
-    if row.lamp.is_empty() { fail BadRow { message: "the lamp has no name" } }
-    if row.lamp.chars.any(char => char.is_unsafe_to_print()) {
-      fail BadRow { message: "the lamp's name has a control character" }
-    }
-
-    if lamps.has(row.lamp) {
-      fail BadRow { message: "the lamp \"{row.lamp}\" is listed twice" }
-    }
-
-    lamps[row.lamp] = Lamp {
-      name: row.lamp,
-      place: Place { latitude: row.latitude, longitude: row.longitude },
-      fittings: Fittings.constant(fitting_of(watts, row.schedule, schedules)),
-    }
-  })
-
-  lamps
-}
-
-fn find_schedule(schedules: Map<Text, Schedule>, name: Str) -> Schedule {
-  if name.is_empty() { return Schedule.undimmed() }
-  schedules.get(name) else fail BadRow { message: "--schedules has no schedule \"{name}\"" }
 }
 
 // Returns the name of the first schedule that no lamp ever uses, which is most likely mistyped.
@@ -268,29 +174,6 @@ fn read_outage(row: OutageRow, zone: Zone) -> Outage {
   }
 
   Outage { start, end: if end_fraction.is_empty() { end } else { end + 1 } }
-}
-
-// Returns the second that a time falls in, and its fraction of that second.
-fn read_time(column: Str, cell: Str, zone: Zone) -> (Int, Text) {
-  claim if succeeds {
-    falls_in(cell, zone.clocks, result.0) and result.1.is_empty() == not has_fraction(cell)
-  }
-
-  claim if fails {
-    every second: Int { not falls_in(cell, zone.clocks, second) }
-  }
-
-  stamp = Stamp.parse(cell) else fail misread(column, cell, "like 2026-03-29T22:30")
-  if not stamp.suits(zone) {
-    reason = "a cell holds one time, and the zone has no such offset"
-    fail BadRow { message: "{column}: {cell} can't be read, since {reason}" }
-  }
-
-  second = stamp.second(zone.clocks) catch unclear {
-    fail BadRow { message: "{column}: {cell} {unclear.message}" }
-  }
-
-  (second, stamp.fraction)
 }
 
 data RefitRow { lamp: Text, at: Text, watts: Text, schedule: Text }

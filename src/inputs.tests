@@ -1,82 +1,7 @@
 import ./inputs/mistakes { Mistake }
 import ./inputs/readers { just_night, lamps_of, mistake_in, outages_in, outages_of, refitted }
-import ./inputs/schedules_file { read_schedules }
 import ./inputs/zone_file { read_zone }
 import ./samples { steady, undimmed, utc }
-
-test "a lamp has a place, its watts and perhaps a schedule" {
-  lamps = lamps_of("b,51.5,-0.12,70.5,night\na,-90,180,0,\n")
-  expect lamps.keys() == ["b", "a"]
-  expect lamps["b"].place == Place { latitude: 51.5, longitude: -0.12 }
-  expect lamps["b"].fittings.first is some(b) and b.watts == 70.5 and b.schedule.windows.size == 1
-  expect lamps["a"].fittings == steady(0)
-}
-
-test "a lamp may be yet to be installed" {
-  expect lamps_of("a,0,0,none,")["a"].fittings == Fittings.constant(none)
-}
-
-data NumberOfWatts { watts: Watts }
-NumberOfWatts is csv.Csv
-
-fn watts_by_csv(cell: Str) -> Text {
-  rows = csv.decode<NumberOfWatts>("watts,other\n{cell},x", ',') catch wrong { return "{wrong}" }
-  "{rows[0].watts}"
-}
-
-fn watts_as_read(cell: Str) -> Text {
-  watts = read_watts(cell) catch bad { return "{bad.on_line(2)}" }
-  "{watts else panic("the cell isn't none")}"
-}
-
-// The column is text to the csv module, so that it can hold `none`. Its numbers should still follow
-// the same rules as those that the module reads.
-test "a number of watts is accepted or refused just as the csv module would" {
-  for sign in ["", "+", "-", "'"] {
-    for digits in ["", "0", "070", "70.", ".5", "1.500", "1.0001", "7 0", "9223372036854775.808"] {
-      for suffix in ["", "e", "e0", "e2", "E2", "E+02", "e-0", "e-2", "E-03", "e-1000", "W"] {
-        cell = "{sign}{digits}{suffix}"
-        expect watts_as_read(cell) == watts_by_csv(cell)
-      }
-    }
-  }
-}
-
-// The proofs stop short of which cell goes in which field, so this tries each order of the columns.
-test "a lamp's cells are found by their column's name" {
-  var cells = [
-    (" LAMP", " b"),
-    ("Latitude", "51.5"),
-    ("longitude ", "-0.12"),
-    ("Watts", "70.5 "),
-    ("schedule", "night"),
-    ("remark", "7"),
-  ]
-  for at in 1..cells.size { cells.swap(at, each(0..at + 1)) }
-  schedules = read_schedules("percent,to,schedule,from\n50,05:00,night,23:00")
-  text = "{cells.map(cell => cell.0).join(",")}\n{cells.map(cell => cell.1).join(",")}"
-  expect read_lamps(text, schedules) == lamps_of("b,51.5,-0.12,70.5,night")
-}
-
-table BadLamps     | rows: Str            | message: Str {
-  no_name          | ",0,0,1,"            | "the lamp has no name, on line 2"
-  escape           | "a\u{1b},0,0,1,"     | "the lamp's name has a control character, on line 2"
-  twice            | "a,0,0,1,\na,1,1,1," | `the lamp "a" is listed twice, on line 3`
-  past_the_pole    | "a,90.1,0,1,"        | "latitude: must be from -90 to 90, on line 2"
-  not_a_number     | "a,NaN,0,1,"         | "latitude: must be from -90 to 90, on line 2"
-  too_far_east     | "a,0,181,1,"         | "longitude: must be from -180 to 180, on line 2"
-  negative_watts   | "a,0,0,-1,"          | "watts: can't be negative, on line 2"
-  no_watts         | "a,0,0,,"            | "watts: is empty, but must be a number with at most 3 decimal places, on line 2"
-  too_exact        | "a,0,0,1.0001,"      | "watts: must be a number with at most 3 decimal places, on line 2"
-  upper_case_none  | "a,0,0,None,"        | "watts: must be a number with at most 3 decimal places, on line 2"
-  dimmed_none      | "a,0,0,none,night"   | `schedule: must be empty when the watts are none, but is "night", on line 2`
-  unknown_schedule | "a,0,0,1,nihgt"      | `--schedules has no schedule "nihgt", on line 2`
-}
-
-test "mistakes in the lamps" {
-  bad = each(BadLamps.all)
-  expect mistake_in(() => lamps_of(bad.rows)) == bad.message
-}
 
 test "an outage belongs to its own lamp, and may not have ended" {
   rows = "a,2026-07-01 23:00,2026-07-02 01:00\nb,2026-01-01 00:00,\na,2026-12-01T00:00Z,"
@@ -208,37 +133,6 @@ test "refits are accepted just when none clashes, and a row that clashes is name
     mistake_in(() => refitted(text)) == "accepted"
   } else {
     mistakes.has(mistake_in(() => refitted(text)))
-  }
-}
-
-// Each offset's spelling, and its minutes ahead of UTC.
-const written_offsets: List<(Text, Int)> = [
-  ("Z", 0),
-  ("+00:00", 0),
-  ("-00:00", 0),
-  ("-00:00:00", 0),
-  ("+05:00", 300),
-  ("-05:00", -300),
-  ("-05:00:00", -300),
-  ("-05:30", -330),
-]
-
-test "a time in any column is accepted just when its offset is UTC or one of the zone's" {
-  (first, first_minutes) = written_offsets[each(0..written_offsets.size)]
-  (later, later_minutes) = written_offsets[each(0..written_offsets.size)]
-  changes = "2026-03-01T00:00+05:00,{later}\n2026-04-01T00:00-00:00,+09:00"
-  zone = read_zone("from,offset\n2026-01-01,{first}\n{changes}\n2027-01-01,unknown")
-  for (offset, minutes) in written_offsets {
-    cell = "2026-07-01 02:00{offset}"
-    is_allowed = [0, first_minutes, later_minutes].has(minutes) and not offset.starts_with("-00")
-    reason = "can't be read, since a cell holds one time, and the zone has no such offset"
-    for (column, outcome) in [
-      ("start", mistake_in(() => outages_of("a,{cell},", zone))),
-      ("end", mistake_in(() => outages_of("a,2026-06-01 00:00,{cell}", zone))),
-      ("at", mistake_in(() => refitted("a,{cell},none,", zone))),
-    ] {
-      expect outcome == if is_allowed { "accepted" } else { "{column}: {cell} {reason}, on line 2" }
-    }
   }
 }
 

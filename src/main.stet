@@ -8,6 +8,7 @@ import ./bill { Decimals, Period }
 import ./dimming { Schedule }
 import ./fittings
 import ./inputs
+import ./inputs/lamps_file { read_lamps }
 import ./inputs/rows { as_text }
 import ./inputs/schedules_file { read_schedules }
 import ./inputs/zone_file { read_zone, zone_file_covers }
@@ -51,7 +52,7 @@ fn run(options: Options) {
   claim never uses Stdout except [io.with_stdout]
   claim before io.with_stdout(_) {
     (any read_zone(text) returned _ { was_read(options.zone, text) })
-      and (any inputs.read_lamps(text, _) returned _ { was_read(options.lamps, text) })
+      and (any read_lamps(text, _) returned _ { was_read(options.lamps, text) })
       and (if options.schedules is some(file) {
         any read_schedules(text) returned _ { was_read(file, text) }
       })
@@ -64,7 +65,7 @@ fn run(options: Options) {
   }
 
   // Each step gets what the earlier ones read.
-  claim before inputs.read_lamps(_, schedules) {
+  claim before read_lamps(_, schedules) {
     if options.schedules is none {
       schedules.is_empty()
     } else {
@@ -74,14 +75,14 @@ fn run(options: Options) {
 
   claim before inputs.read_outages(_, zone, lamps) {
     (last read_zone returned found_zone and identical(found_zone, zone))
-      and (last inputs.read_lamps returned found and identical(found, lamps))
+      and (last read_lamps returned found and identical(found, lamps))
   }
 
   claim before inputs.read_refits(_, zone, schedules, lamps) {
     (last read_zone returned found_zone and identical(found_zone, zone))
-      and (any inputs.read_lamps(_, given) returned _ { identical(given, schedules) })
+      and (any read_lamps(_, given) returned _ { identical(given, schedules) })
       and if options.outages is none {
-        last inputs.read_lamps returned found and identical(lamps, found)
+        last read_lamps returned found and identical(lamps, found)
       } else {
         any inputs.read_outages(_, _, found) returned _ { identical(lamps, found) }
       }
@@ -96,7 +97,7 @@ fn run(options: Options) {
       and if options.refits is not none {
         any inputs.read_refits(_, _, _, found) returned _ { identical(lamps, found.values()) }
       } else if options.outages is none {
-        last inputs.read_lamps returned found and identical(lamps, found.values())
+        last read_lamps returned found and identical(lamps, found.values())
       } else {
         any inputs.read_outages(_, _, found) returned _ { identical(lamps, found.values()) }
       }
@@ -125,7 +126,7 @@ fn run(options: Options) {
     Map<Text, Schedule>()
   }
 
-  var by_name = load(options.lamps, text => inputs.read_lamps(text, schedules))
+  var by_name = load(options.lamps, text => read_lamps(text, schedules))
   if options.outages is some(file) {
     load(file, text => inputs.read_outages(text, zone, edit by_name))
   }
