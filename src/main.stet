@@ -7,8 +7,10 @@ import time
 import ./bill { Decimals, Period }
 import ./dimming { Schedule }
 import ./fittings
-import ./inputs
+import ./inputs/checks
 import ./inputs/lamps_file { read_lamps }
+import ./inputs/outages_file { read_outages }
+import ./inputs/refits_file { read_refits }
 import ./inputs/rows { as_text }
 import ./inputs/schedules_file { read_schedules }
 import ./inputs/zone_file { read_zone, zone_file_covers }
@@ -57,10 +59,10 @@ fn run(options: Options) {
         any read_schedules(text) returned _ { was_read(file, text) }
       })
       and (if options.outages is some(file) {
-        any inputs.read_outages(text, _, _) returned _ { was_read(file, text) }
+        any read_outages(text, _, _) returned _ { was_read(file, text) }
       })
       and (if options.refits is some(file) {
-        any inputs.read_refits(text, _, _, _) returned _ { was_read(file, text) }
+        any read_refits(text, _, _, _) returned _ { was_read(file, text) }
       })
   }
 
@@ -73,18 +75,18 @@ fn run(options: Options) {
     }
   }
 
-  claim before inputs.read_outages(_, zone, lamps) {
+  claim before read_outages(_, zone, lamps) {
     (last read_zone returned found_zone and identical(found_zone, zone))
       and (last read_lamps returned found and identical(found, lamps))
   }
 
-  claim before inputs.read_refits(_, zone, schedules, lamps) {
+  claim before read_refits(_, zone, schedules, lamps) {
     (last read_zone returned found_zone and identical(found_zone, zone))
       and (any read_lamps(_, given) returned _ { identical(given, schedules) })
       and if options.outages is none {
         last read_lamps returned found and identical(lamps, found)
       } else {
-        any inputs.read_outages(_, _, found) returned _ { identical(lamps, found) }
+        any read_outages(_, _, found) returned _ { identical(lamps, found) }
       }
   }
 
@@ -95,11 +97,11 @@ fn run(options: Options) {
       and period.last == options.to.day_number()
       and decimals == options.decimals
       and if options.refits is not none {
-        any inputs.read_refits(_, _, _, found) returned _ { identical(lamps, found.values()) }
+        any read_refits(_, _, _, found) returned _ { identical(lamps, found.values()) }
       } else if options.outages is none {
         last read_lamps returned found and identical(lamps, found.values())
       } else {
-        any inputs.read_outages(_, _, found) returned _ { identical(lamps, found.values()) }
+        any read_outages(_, _, found) returned _ { identical(lamps, found.values()) }
       }
   }
 
@@ -114,7 +116,7 @@ fn run(options: Options) {
   }
 
   // No dimming window is lost under a name that no lamp ever has.
-  claim before io.with_stdout(_) { inputs.uses_every_window() }
+  claim before io.with_stdout(_) { checks.uses_every_window() }
 
   claim if succeeds { report.write returned _ and report.write.calls.size == 1 }
   claim if succeeds { io.with_stdout returned _ }
@@ -127,12 +129,10 @@ fn run(options: Options) {
   }
 
   var by_name = load(options.lamps, text => read_lamps(text, schedules))
-  if options.outages is some(file) {
-    load(file, text => inputs.read_outages(text, zone, edit by_name))
-  }
+  if options.outages is some(file) { load(file, text => read_outages(text, zone, edit by_name)) }
 
   if options.refits is some(file) {
-    load(file, text => inputs.read_refits(text, zone, schedules, edit by_name))
+    load(file, text => read_refits(text, zone, schedules, edit by_name))
   }
 
   lamps = by_name.values()
@@ -143,22 +143,22 @@ fn run(options: Options) {
     fail Failure.bad_input("{options.lamps.text()}: {too_many}")
   }
 
-  if zone.dates is some(dates) and not inputs.covers(dates, period) {
+  if zone.dates is some(dates) and not checks.covers(dates, period) {
     covered = "from {dates.opening} until just before {dates.closing}"
     fail Failure.bad_input("{options.zone.text()}: the file only covers the days {covered}")
   }
 
-  if options.schedules is some(file) and inputs.first_unused(schedules, lamps) is some(name) {
+  if options.schedules is some(file) and checks.first_unused(schedules, lamps) is some(name) {
     fail Failure.bad_input("{file.text()}: no lamp uses the schedule \"{name}\"")
   }
 
   prove every lamp in lamps {
     every name: Text {
-      if fittings.ever_has_schedule(lamp.fittings, name) { inputs.is_named_by_a_row(name) }
+      if fittings.ever_has_schedule(lamp.fittings, name) { checks.is_named_by_a_row(name) }
     }
   }
 
-  prove every name, _ in schedules { inputs.is_named_by_a_row(name) }
+  prove every name, _ in schedules { checks.is_named_by_a_row(name) }
   io.with_stdout(add => {
     report.write(lamps, zone.clocks, options.angle, period, options.decimals, add)
   }) catch e {

@@ -1,11 +1,12 @@
 // Helpers that run the readers on a few rows, for a town in London.
 import /src/bill { Lamp }
 import /src/dimming { Schedule }
-import /src/inputs { read_outages, read_refits }
 import /src/outages { Outage }
 import /src/samples { london }
 import /src/zone { Zone }
 import ./lamps_file { read_lamps }
+import ./outages_file { read_outages }
+import ./refits_file { read_refits }
 import ./schedules_file { read_schedules }
 
 // Returns the message that a reader fails with, or else "accepted".
