@@ -15,10 +15,10 @@ OutageRow is csv.Csv
 // Whether an outage is just the seconds that had no power for any part of them, by this row.
 spec fn OutageRow.stands_for(self, outage: Outage, clocks: Clocks) -> Bool {
   falls_in(@start, clocks, outage.start)
-    and if @end.is_empty() {
-      outage.end == Int.max_value()
+    and if outage.end is some(end) {
+      falls_in(@end, clocks, if has_fraction(@end) { end - 1 } else { end })
     } else {
-      falls_in(@end, clocks, if has_fraction(@end) { outage.end - 1 } else { outage.end })
+      @end.is_empty()
     }
 }
 
@@ -137,7 +137,7 @@ fn read_outage(row: OutageRow, zone: Zone) -> Outage {
   }
 
   (start, start_fraction) = read_time("start", row.start, zone)
-  if row.end.is_empty() { return Outage { start, end: Int.max_value() } }
+  if row.end.is_empty() { return Outage { start, end: none } }
 
   (end, end_fraction) = read_time("end", row.end, zone)
   if end < start or (end == start and end_fraction < start_fraction) {

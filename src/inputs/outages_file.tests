@@ -7,7 +7,7 @@ test "an outage belongs to its own lamp, and may not have ended" {
   rows = "a,2026-07-01 23:00,2026-07-02 01:00\nb,2026-01-01 00:00,\na,2026-12-01T00:00Z,"
   expect outages_of(rows) == [
     Outage { start: utc("2026-07-01T22:00"), end: utc("2026-07-02T00:00") },
-    Outage { start: utc("2026-12-01T00:00"), end: Int.max_value() },
+    Outage { start: utc("2026-12-01T00:00"), end: none },
   ]
 }
 
