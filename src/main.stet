@@ -9,12 +9,12 @@ import ./dimming { Schedule }
 import ./fittings
 import ./inputs/checks
 import ./inputs/lamps_file { read_lamps }
+import ./inputs/open_outages { none_is_open_and_ended }
 import ./inputs/outages_file { read_outages }
 import ./inputs/refits_file { read_refits }
 import ./inputs/rows { as_text }
 import ./inputs/schedules_file { read_schedules }
 import ./inputs/zone_file { read_zone, zone_file_covers }
-import ./outages
 import ./report
 import ./sun { Depression }
 
@@ -112,7 +112,7 @@ fn run(options: Options) {
 
   // No lamp is left out for good by an outage that's also listed as ended.
   claim before report.write(lamps, _, _, _, _, _) {
-    every lamp in lamps { outages.agree_on_repairs(lamp.outages) }
+    every lamp in lamps { none_is_open_and_ended(lamp.outages) }
   }
 
   // No dimming window is lost under a name that no lamp ever has.

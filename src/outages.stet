@@ -7,15 +7,6 @@ pub data Outage { start: Int, end: Int? } where start <= (end else start)
 
 pub fn Outage.is_open(self) -> Bool { @end is none }
 
-// Whether outages that start in the same second are either all open or all ended.
-pub spec fn agree_on_repairs(outages: [Outage]) -> Bool {
-  every one in outages {
-    every other in outages {
-      if one.start == other.start and one.end is none { other.end is none }
-    }
-  }
-}
-
 pub spec fn is_unpowered(outages: [Outage], second: Int) -> Bool {
   any outage in outages {
     outage.start <= second and if outage.end is some(end) { second < end }
