@@ -1,11 +1,16 @@
 // What's wrong with one of the clerk's files. The first mistake stops the run, since skipping a row
 // could change the bill.
+import cli
 
 // What's wrong with a file, and where. The readers may also fail with the csv module's own errors.
 pub data Mistake { message: Text }
 
 pub Mistake is Shown {
   fn text(self) -> Text { @message }
+}
+
+pub fn in_file(file: cli.File, problem: Str) -> Mistake {
+  Mistake { message: "{file.text()}: {problem}" }
 }
 
 // What's wrong with the row that's being read. Its line is added later, as the csv module does.
