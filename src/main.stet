@@ -50,16 +50,17 @@ fn run(options: Options) {
   inputs = load_inputs(options)
   check_inputs(inputs, options)
 
-  // These two steps lead to `uses_every_window`, which is about rows, from the check, which is
-  // about lamps. A lamp only has schedules that some row names, and so each schedule is named by a
-  // row.
+  // `uses_every_window` is about rows, but the check was about lamps, so two steps connect them.
+  // First, a lamp only has schedules that some row names.
   prove every lamp in inputs.lamps {
     every name: Text {
       if fittings.ever_has_schedule(lamp.fittings, name) { is_named_by_a_row(name) }
     }
   }
 
+  // Then, since the check found a lamp for each schedule, some row names each schedule.
   prove every name, _ in inputs.schedules { is_named_by_a_row(name) }
+
   io.with_stdout(add => {
     report.write(
       inputs.lamps,
