@@ -1,5 +1,5 @@
 // These tests run the real main on a simulated machine, with the files in example/. Those in
-// scenes/ do the same for one subject each, and share these helpers.
+// scenes/ take one subject each, and share these helpers.
 import server/scenarios { CommandResult, run_command, start_command, write_file }
 
 const lamps_csv: Str = embed "../example/lamps.csv"
